@@ -1,5 +1,7 @@
 // A borehole that passes everything. Each test changes the part that it is about.
 import ./borehole { Borehole, Section }
+import ./pumping_test { PumpingTest, Reading }
+import ./units { Depth, Minutes }
 
 pub fn borehole() -> Borehole {
   Borehole {
@@ -9,5 +11,30 @@ pub fn borehole() -> Borehole {
       Section { from_m: 42, to_m: 48, lining: :plain, inner_diameter_mm: 80 },
     ],
     main_inflow_m: 35,
+  }
+}
+
+pub fn readings(pairs: [(Minutes, Depth)]) -> List<Reading> {
+  pairs.map(((minute, level_m)) => Reading { minute, level_m })
+}
+
+// The level falls by 0.3 m each time the minutes double, to 5 m below rest.
+pub fn pumping_test() -> PumpingTest {
+  PumpingTest {
+    rest_level_m: 12,
+    rates_l_min: [20.5, 20, 21],
+    pumping: readings([
+      (1, 14.63),
+      (2, 14.93),
+      (4, 15.23),
+      (8, 15.53),
+      (15, 15.8),
+      (30, 16.1),
+      (60, 16.4),
+      (120, 16.7),
+      (180, 16.88),
+      (240, 17),
+    ]),
+    recovery: readings([(1, 14.37), (10, 13.39), (60, 12.69)]),
   }
 }

@@ -1,0 +1,113 @@
+// A constant-rate pumping test, and whether it is good enough to judge a borehole by.
+import json { Json }
+import ./units { Depth, Hundredths, Minutes, Percent, Rate }
+
+pub data Reading { minute: Minutes, level_m: Depth }
+
+pub type Readings = List<Reading>
+  where every i in 1..it.size { it[i - 1].minute < it[i].minute },
+    "must be in order of time, with one reading for each time"
+
+pub type Rates = List<Rate> where it.size > 0, "needs at least one rate"
+
+pub data PumpingTest {
+  rest_level_m: Depth,
+  // Each measurement of the test pump's flow.
+  rates_l_min: Rates,
+  // Timed from when the pump started. The last reading is when it stopped.
+  pumping: Readings,
+  // Timed from when the pump stopped.
+  recovery: Readings,
+}
+
+pub PumpingTest is Json
+
+// What an adequate test has to show.
+pub data Criteria {
+  min_minutes: Minutes = 240,
+  min_readings: Size = 10,
+  max_rate_spread_percent: Percent = 10,
+  min_recovery_percent: Percent = 80,
+}
+
+pub Criteria is Json
+
+// A fault of the test, and not of the borehole.
+pub type Flaw =
+  | too_short
+  | too_few_readings
+  | no_late_reading
+  | unsteady_rate
+  | no_drawdown
+  | recovery_cut_short
+
+fn last_minute(readings: [Reading]) -> Hundredths {
+  if readings.last() is some(reading) { reading.minute } else { 0 }
+}
+
+pub fn PumpingTest.duration(self) -> Hundredths { last_minute(@pumping) }
+
+// The borehole is only credited with the slowest rate that was measured.
+pub fn PumpingTest.rate(self) -> Rate {
+  claim @rates_l_min.has(result) and every rate in @rates_l_min { result <= rate }
+
+  @rates_l_min.min() else panic("a test has at least one rate")
+}
+
+// The furthest that pumping took the water below its rest level.
+pub fn PumpingTest.drawdown(self) -> Depth {
+  claim every reading in @pumping { reading.level_m <= @rest_level_m + result }
+  claim result == 0 or any reading in @pumping { reading.level_m == @rest_level_m + result }
+
+  deepest = @pumping.max_by(reading => reading.level_m) else return 0
+  if deepest.level_m > @rest_level_m { deepest.level_m - @rest_level_m } else { 0 }
+}
+
+// The trend is measured from readings between half and four fifths of the way through. Earlier ones
+// would hide a late steepening, and later ones are so near the end that a centimetre would skew it.
+pub fn PumpingTest.is_late(self, reading: Reading) -> Bool {
+  reading.minute * 2 >= @duration() and reading.minute * 5 <= @duration() * 4
+}
+
+fn PumpingTest.has_steady_rate(self, criteria: Criteria) -> Bool {
+  slowest = @rate()
+  @rates_l_min.all(rate => (rate - slowest) * 100 <= rate * criteria.max_rate_spread_percent)
+}
+
+// Whether the last reading of the recovery has regained enough of the drawdown.
+pub fn PumpingTest.has_recovered(self, criteria: Criteria) -> Bool {
+  last = @recovery.last() else return false
+  (last.level_m - @rest_level_m) * 100 <= @drawdown() * (100 - criteria.min_recovery_percent)
+}
+
+// The recovery has to be watched until the water is back, or for as long as it was pumped.
+fn PumpingTest.has_full_recovery_record(self, criteria: Criteria) -> Bool {
+  @has_recovered(criteria) or (@recovery.size > 0 and last_minute(@recovery) >= @duration())
+}
+
+// The rules for an adequate test, stated on the readings themselves.
+pub spec fn is_adequate(test: PumpingTest, criteria: Criteria) -> Bool {
+  end = test.pumping.last() else return false
+  recovery_end = test.recovery.last() else return false
+  end.minute >= criteria.min_minutes
+    and test.pumping.size >= criteria.min_readings
+    and test.pumping.any(reading => { end.minute * 5 <= reading.minute * 10 <= end.minute * 8 })
+    and test.rates_l_min.all(rate => {
+      test.rate() * 100 >= rate * (100 - criteria.max_rate_spread_percent)
+    })
+    and test.pumping.any(reading => reading.level_m > test.rest_level_m)
+    and (test.has_recovered(criteria) or recovery_end.minute >= end.minute)
+}
+
+pub fn PumpingTest.flaws(self, criteria: Criteria) -> List<Flaw> {
+  claim result.is_empty() == is_adequate(self, criteria)
+
+  var flaws = List<Flaw>()
+  if @duration() < criteria.min_minutes { flaws.push(:too_short) }
+  if @pumping.size < criteria.min_readings { flaws.push(:too_few_readings) }
+  if not @pumping.any(reading => @is_late(reading)) { flaws.push(:no_late_reading) }
+  if not @has_steady_rate(criteria) { flaws.push(:unsteady_rate) }
+  if @drawdown() == 0 { flaws.push(:no_drawdown) }
+  if not @has_full_recovery_record(criteria) { flaws.push(:recovery_cut_short) }
+  flaws
+}

@@ -1,0 +1,64 @@
+import ./samples { readings }
+
+fn with_rates(take rates_l_min: Rates) -> PumpingTest {
+  PumpingTest { ..samples.pumping_test(), rates_l_min }
+}
+
+fn with_recovery(pairs: [(Minutes, Depth)]) -> PumpingTest {
+  PumpingTest { ..samples.pumping_test(), recovery: readings(pairs) }
+}
+
+test "a test that just meets the criteria is adequate" {
+  sample = samples.pumping_test()
+  expect sample.flaws(Criteria {}) == []
+  expect sample.flaws(Criteria { min_minutes: 240.01 }) == [:too_short]
+  expect sample.flaws(Criteria { min_readings: 11 }) == [:too_few_readings]
+}
+
+test "the slowest rate and the deepest level are the ones that count" {
+  var sample = samples.pumping_test()
+  sample.pumping[5].level_m = 18
+  expect sample.rate() == 20
+  expect sample.drawdown() == 6
+}
+
+test "the rate may fall a tenth below the fastest" {
+  expect with_rates([20, 18]).flaws(Criteria {}) == []
+  expect with_rates([17.99, 20]).flaws(Criteria {}) == [:unsteady_rate]
+}
+
+fn flaws_with_reading_at(minute: Minutes) -> List<Flaw> {
+  pumping = readings([(minute, 16), (240, 17)])
+  PumpingTest { ..samples.pumping_test(), pumping }.flaws(Criteria { min_readings: 2 })
+}
+
+test "a reading is needed between half and four fifths of the way through" {
+  expect flaws_with_reading_at(each(120, 192)) == []
+  expect flaws_with_reading_at(each(119.99, 192.01)) == [:no_late_reading]
+}
+
+test "a level that never fell shows nothing" {
+  sample = PumpingTest { ..samples.pumping_test(), rest_level_m: each(17, 20) }
+  expect sample.flaws(Criteria {}) == [:no_drawdown]
+}
+
+test "recovery is watched until the water is back, or for as long as the pumping" {
+  expect with_recovery([(30, 13)]).flaws(Criteria {}) == []
+  expect with_recovery([]).flaws(Criteria {}) == [:recovery_cut_short]
+  expect with_recovery([(239, 13.001)]).flaws(Criteria {}) == [:recovery_cut_short]
+
+  slow = with_recovery([(240, 13.001)])
+  expect slow.flaws(Criteria {}) == []
+  expect not slow.has_recovered(Criteria {})
+}
+
+test "a test with no readings is flawed, however lax the criteria" {
+  empty = PumpingTest { rest_level_m: 12, rates_l_min: [20], pumping: [], recovery: [] }
+  lax = Criteria { min_minutes: 0.01, min_readings: 0, min_recovery_percent: 0 }
+  expect empty.flaws(lax) == [:too_short, :no_late_reading, :no_drawdown, :recovery_cut_short]
+}
+
+test "readings out of order, or two for one time, are refused" {
+  text = json.encode(samples.pumping_test()).replace("180.00", each("120", "100"))
+  expect json.decode<PumpingTest>(text) fails json.Error { path: "pumping", .. }
+}
