@@ -1,7 +1,9 @@
 // A borehole that passes everything. Each test changes the part that it is about.
 import ./borehole { Borehole, Section }
+import ./forecast { DrySeason }
 import ./pumping_test { PumpingTest, Reading }
 import ./units { Depth, Minutes }
+import ./village { Village }
 
 pub fn borehole() -> Borehole {
   Borehole {
@@ -38,3 +40,10 @@ pub fn pumping_test() -> PumpingTest {
     recovery: readings([(1, 14.37), (10, 13.39), (60, 12.69)]),
   }
 }
+
+// It needs 10 litres a minute.
+pub fn village() -> Village {
+  Village { people: 250, litres_per_person: 24, pumping_hours: 10 }
+}
+
+pub fn dry_season() -> DrySeason { DrySeason { days: 200, drop_m: 4 } }

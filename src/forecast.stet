@@ -1,0 +1,96 @@
+// Predicts how low the water will be on the last day of the dry season.
+//
+// This is the Cooper-Jacob method: at a constant rate, the level falls by the same amount, called
+// the slope here, each time the minutes of pumping grow tenfold. Wherever there is a choice, it
+// takes the one that gives the deeper level.
+import json { Json }
+import ./pumping_test { PumpingTest }
+import ./units { Depth, Hundredths, Metres }
+import ./village { Village }
+
+const minutes_a_day = 1440.0
+
+pub type Days = Int where 1 <= it <= 3650
+
+pub data DrySeason {
+  days: Days,
+  // How much further the rest level would fall after the day of the test, if nobody pumped.
+  drop_m: Depth,
+}
+
+pub DrySeason is Json
+
+// The steepest slope, in metres, that either the late pumping or the recovery shows. A small
+// aquifer that is being emptied may only give itself away by not refilling.
+fn slope(test: PumpingTest) -> F64 {
+  end = test.pumping.last() else return 0.0
+  var steepest = 0.0
+  for reading in test.pumping {
+    if not test.is_late(reading) { continue }
+    cycles = (F64(end.minute) / F64(reading.minute)).log10()
+    steepest = max(steepest, F64(end.level_m - reading.level_m) / cycles)
+  }
+
+  if test.recovery.last() is some(last) {
+    cycles = (F64(end.minute + last.minute) / F64(last.minute)).log10()
+    steepest = max(steepest, F64(last.level_m - test.rest_level_m) / cycles)
+  }
+
+  steepest
+}
+
+// How many slopes to add to the test's drawdown, when the pump runs this long without a break every
+// day. A run that is shorter than the test earns no credit.
+fn log_cycles(test_minutes: F64, run_minutes: F64, days: Days) -> F64 {
+  var cycles = max(0.0, (run_minutes / test_minutes).log10())
+
+  // Each earlier day's run has left a little drawdown that hasn't yet recovered.
+  for days_ago in 1..days {
+    cycles += (1.0 + run_minutes / (minutes_a_day * F64(days_ago))).log10()
+  }
+
+  cycles
+}
+
+// What a season of pumping at the test's rate would add to the drawdown that the test showed.
+fn further_drawdown(test: PumpingTest, run_minutes: F64, days: Days) -> Metres {
+  claim result >= 0
+
+  metres = slope(test) * log_cycles(F64(test.duration()), run_minutes, days)
+  if Metres.from_float(metres, :up) is some(rounded) and rounded >= 0 { return rounded }
+  panic("neither factor is negative, and the ranges of the readings keep both finite")
+}
+
+// Whether a level allows for the whole seasonal drop, and on top of that for each drawdown that the
+// test measured, in proportion to the rate.
+pub spec fn allows_for(
+  level: Metres,
+  test: PumpingTest,
+  season: DrySeason,
+  rate: Hundredths,
+) -> Bool {
+  drawdown = level.units - test.rest_level_m.units - season.drop_m.units
+  drawdown >= 0 and every reading in test.pumping {
+    drawdown * test.rate().units >= (reading.level_m.units - test.rest_level_m.units) * rate.units
+  }
+}
+
+// The lowest level, if the village draws each day's water at this rate. Drawdown is only ever
+// scaled down from the test's rate, since friction in the screen makes it grow faster than the
+// rate.
+pub fn lowest_level(
+  test: PumpingTest,
+  season: DrySeason,
+  village: Village,
+  rate: Hundredths,
+) -> Metres {
+  require not test.pumping.is_empty(), village.needed_rate() <= rate <= test.rate()
+
+  claim allows_for(result, test, season, rate)
+
+  run_minutes = F64(village.daily_litres()) / F64(rate)
+  at_test_rate = test.drawdown() + further_drawdown(test, run_minutes, season.days)
+  drawdown = at_test_rate.mul_div(rate.units, test.rate().units, :up)
+    else panic("scaling down can't overflow")
+  test.rest_level_m + season.drop_m + drawdown
+}

@@ -1,0 +1,105 @@
+import math { pi }
+import ./pumping_test { Reading }
+import ./samples { readings }
+import ./units { Minutes }
+
+// Falls by 1 m as the minutes double, and recovers at once.
+fn steep_test() -> PumpingTest {
+  PumpingTest {
+    rest_level_m: 10,
+    rates_l_min: [20],
+    pumping: readings([(180, 14), (360, 15)]),
+    recovery: readings([(60, 10)]),
+  }
+}
+
+fn village_using(litres: Int) -> Village {
+  Village { people: litres, litres_per_person: 1, pumping_hours: 24 }
+}
+
+const one_day = DrySeason { days: 1, drop_m: 0 }
+
+test "repeating the test gives its level, and a shorter run earns no credit" {
+  expect lowest_level(steep_test(), one_day, village_using(each(7200, 100)), 20) == 15
+}
+
+test "the seasonal drop is added whole, and the drawdown in proportion to the rate" {
+  season = DrySeason { days: 1, drop_m: 3 }
+  expect lowest_level(steep_test(), season, village_using(100), 10) == 15.5
+  expect lowest_level(steep_test(), season, village_using(1), 0.01) == 13.003
+}
+
+test "pumping day and night carries the test's line on" {
+  // 200 days are 800 times the test, which is 9.6439 doublings.
+  season = DrySeason { days: 200, drop_m: 0 }
+  expect lowest_level(steep_test(), season, village_using(28_800), 20) == 24.644
+}
+
+test "a late steepening sets the slope" {
+  steepening = PumpingTest { ..steep_test(), pumping: readings([(180, 14), (288, 14), (360, 15)]) }
+
+  // The last metre took a quarter more time, and so does this run.
+  level = lowest_level(steepening, one_day, village_using(9000), 20)
+  expect 16 <= level <= 16.001
+}
+
+test "a poor recovery sets the slope" {
+  // After as long again, what is left is the fall for one doubling.
+  depleted = PumpingTest { ..steep_test(), recovery: readings([(360, 12)]) }
+  expect 17 <= lowest_level(depleted, one_day, village_using(14_400), 20) <= 17.001
+}
+
+test "a level that rose during the test isn't expected to go on rising" {
+  rising = PumpingTest { ..steep_test(), pumping: readings([(180, 15), (360, 14)]) }
+  expect lowest_level(rising, samples.dry_season(), village_using(14_400), 20) == 15 + 4
+}
+
+test "the most extreme readings give a level, and don't overflow" {
+  extreme = PumpingTest {
+    rest_level_m: 0,
+    rates_l_min: [10_000],
+    pumping: readings([(0.01, 0), (0.02, 2000)]),
+    recovery: readings([(1_000_000, 2000)]),
+  }
+
+  village = Village { people: 1_000_000, litres_per_person: 14.4, pumping_hours: 24 }
+  expect lowest_level(extreme, DrySeason { days: 3650, drop_m: 2000 }, village, 10_000) > 4000
+}
+
+// The drawdown in an ideal aquifer, by Theis's exact solution, which the forecast approximates.
+// Transmissivity is in square metres a day.
+fn theis(transmissivity: F64, litres_a_minute: F64, minutes: F64) -> F64 {
+  if minutes <= 0.0 { return 0.0 }
+  (radius, storativity) = (0.08, 0.01)
+  u = radius * radius * storativity / (4.0 * transmissivity * minutes / 1440.0)
+  well_function = -0.5772156649 - u.ln() + u - u * u / 4.0 + u * u * u / 18.0
+  litres_a_minute * 1.44 / (4.0 * pi * transmissivity) * well_function
+}
+
+fn reading_of(minute: Minutes, drawdown: F64) -> Reading {
+  Reading { minute, level_m: Metres.from_float(10.0 + drawdown, :half_up) else panic("it's small") }
+}
+
+test "the forecast is within 2 cm of an ideal aquifer that is pumped every day" {
+  transmissivity = each(0.5, 2.0, 20.0)
+  days = each(1, 30, 200)
+  times: List<Minutes> = [30, 60, 120, 180, 240]
+  ideal = PumpingTest {
+    rest_level_m: 10,
+    rates_l_min: [20],
+    pumping: times.map(minute => reading_of(minute, theis(transmissivity, 20.0, F64(minute)))),
+    recovery: [
+      reading_of(60, theis(transmissivity, 20.0, 300.0) - theis(transmissivity, 20.0, 60.0)),
+    ],
+  }
+
+  // 6,000 litres take 400 minutes at 15 litres a minute.
+  var exact = 14.0
+  for day in 0..days {
+    stopped = 1440.0 * F64(day)
+    exact += theis(transmissivity, 15.0, stopped + 400.0) - theis(transmissivity, 15.0, stopped)
+  }
+
+  level = lowest_level(ideal, DrySeason { days, drop_m: 4 }, samples.village(), 15)
+  expect (F64(level) - exact).abs() < 0.02
+}
