@@ -4,6 +4,7 @@ import ./forecast { DrySeason }
 import ./pumping_test { PumpingTest, Reading }
 import ./units { Depth, Minutes }
 import ./village { Village }
+import ./water { Limit, Result, Value, Water }
 
 pub fn borehole() -> Borehole {
   Borehole {
@@ -47,3 +48,18 @@ pub fn village() -> Village {
 }
 
 pub fn dry_season() -> DrySeason { DrySeason { days: 200, drop_m: 4 } }
+
+pub fn water_with(results: [(Str, Value)]) -> Water {
+  Water {
+    limits: [
+      Limit { test: "e_coli", min: none, max: 0, is_curable: true },
+      Limit { test: "fluoride", min: none, max: 1.5 },
+      Limit { test: "ph", min: 6.5, max: 8.5, is_required: false },
+    ],
+    results: results.map(((test, value)) => Result { test, value }),
+  }
+}
+
+pub fn water() -> Water {
+  water_with([("e_coli", 0), ("fluoride", 0.4), ("ph", 6.8), ("chloride_mg_l", 40)])
+}
