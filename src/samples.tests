@@ -1,6 +1,7 @@
 // A borehole that passes everything. Each test changes the part that it is about.
 import ./borehole { Borehole, Section }
 import ./forecast { DrySeason }
+import ./pump { Pump }
 import ./pumping_test { PumpingTest, Reading }
 import ./units { Depth, Minutes }
 import ./village { Village }
@@ -62,4 +63,22 @@ pub fn water_with(results: [(Str, Value)]) -> Water {
 
 pub fn water() -> Water {
   water_with([("e_coli", 0), ("fluoride", 0.4), ("ph", 6.8), ("chloride_mg_l", 40)])
+}
+
+pub fn pump() -> Pump {
+  Pump {
+    name: "Lever",
+    flow_l_min: 16,
+    pipe_m: 3,
+    cylinder_m: 0.5,
+    width_mm: 75,
+    max_depth_m: 45,
+    piston_mm: 50,
+    rod_kg_per_m: 0.6,
+    lever_ratio: 4,
+    efficiency_percent: 80,
+    max_effort_n: 250,
+    min_ph: 6.5,
+    max_chloride_mg_l: 200,
+  }
 }

@@ -6,7 +6,7 @@ pub type Tenths = Decimal(1)
 pub type Hundredths = Decimal(2)
 pub type Metres = Decimal(3)
 
-// A distance down from the top of the casing, where the first pipe hangs, or a vertical length.
+// A distance down from where the pump's first pipe will hang, or a vertical length.
 pub type Depth = Metres where 0 <= it <= 2000
 
 // Millimetres.
