@@ -1,6 +1,7 @@
 // A borehole that passes everything. Each test changes the part that it is about.
 import ./borehole { Borehole, Section }
 import ./forecast { DrySeason }
+import ./installation { Clearances }
 import ./pump { Pump }
 import ./pumping_test { PumpingTest, Reading }
 import ./units { Depth, Minutes }
@@ -82,3 +83,5 @@ pub fn pump() -> Pump {
     max_chloride_mg_l: 200,
   }
 }
+
+pub fn clearances() -> Clearances { Clearances { below_water_m: 2, above_bottom_m: 2.5 } }

@@ -1,0 +1,110 @@
+// Finds how many pipes a pump needs in a borehole, and whether it can work at that depth.
+import json { Json }
+import ./borehole { Borehole }
+import ./pump { Pump }
+import ./units { Depth, Metres }
+
+// With no margin, an intake could be level with the water.
+pub type Margin = Metres where 0 < it <= 2000
+
+pub data Clearances {
+  // The least water that must stand above the intake.
+  below_water_m: Margin,
+  // The room to leave under the intake, for silt.
+  above_bottom_m: Depth,
+}
+
+pub Clearances is Json
+
+pub data Installation {
+  pump: Pump,
+  pipes: Int,
+  intake_m: Depth,
+  // The lowest that the water is predicted to be while this pump is at work.
+  lowest_level_m: Depth,
+  effort_n: Int,
+}
+
+pub type Obstacle =
+  | no_room(lowest_level: Depth)
+  | too_wide(intake: Depth)
+  | out_of_reach(intake: Depth, max: Depth)
+  | too_heavy(effort: Int, max: Int)
+
+// With this many pipes, the intake is under the water by the margin and clear of the bottom, and no
+// part of the cylinder is beside a screen.
+pub spec fn has_room(
+  pump: Pump,
+  pipes: Int,
+  level: Depth,
+  hole: Borehole,
+  gaps: Clearances,
+) -> Bool {
+  cylinder_top = pipes * pump.pipe_m.units
+  intake = cylinder_top + pump.cylinder_m.units
+  pipes >= 1
+    and intake >= level.units + gaps.below_water_m.units
+    and intake + gaps.above_bottom_m.units <= hole.casing[hole.casing.size - 1].to_m.units
+    and every section in hole.casing {
+      section.lining != :screen
+        or intake <= section.from_m.units
+        or section.to_m.units <= cylinder_top
+    }
+}
+
+fn fewest_pipes(pump: Pump, level: Depth, hole: Borehole, gaps: Clearances) -> Int? {
+  claim if result is some(pipes) { has_room(pump, pipes, level, hole, gaps) }
+  claim every other: Int {
+    if has_room(pump, other, level, hole, gaps) { result is some(pipes) and pipes <= other }
+  }
+
+  pipe_needed = level + gaps.below_water_m - pump.cylinder_m
+  var pipes = max(1, pipe_needed.units.ceil_div(pump.pipe_m.units))
+  while pump.intake_depth(pipes) + gaps.above_bottom_m <= hole.depth() {
+    if not hole.has_screen_between(pump.pipe_m * pipes, pump.intake_depth(pipes)) { return pipes }
+    pipes += 1
+  }
+
+  none
+}
+
+// With this many pipes, the pump has room, goes down the casing, and is within its reach and
+// effort.
+pub spec fn can_install(
+  pump: Pump,
+  pipes: Int,
+  level: Depth,
+  hole: Borehole,
+  gaps: Clearances,
+) -> Bool {
+  intake = pipes * pump.pipe_m.units + pump.cylinder_m.units
+  has_room(pump, pipes, level, hole, gaps)
+    and intake <= pump.max_depth_m.units
+    and pump.effort(pump.pipe_m * pipes, level) <= pump.max_effort_n
+    and every section in hole.casing {
+      if section.from_m.units < intake { pump.width_mm < section.inner_diameter_mm }
+    }
+}
+
+// Only the shallowest place is tried, since going deeper never helps with width, reach or effort.
+pub fn plan(pump: Pump, level: Depth, hole: Borehole, gaps: Clearances) -> Installation {
+  claim if succeeds {
+    can_install(pump, result.pipes, level, hole, gaps)
+      and result.pump == pump
+      and result.lowest_level_m == level
+      and result.intake_m.units == result.pipes * pump.pipe_m.units + pump.cylinder_m.units
+  }
+
+  claim every other: Int {
+    if can_install(pump, other, level, hole, gaps) { succeeds and result.pipes <= other }
+  }
+
+  pipes = fewest_pipes(pump, level, hole, gaps) else fail Obstacle.no_room(level)
+  intake: Depth = pump.intake_depth(pipes)
+  if intake > pump.max_depth_m { fail Obstacle.out_of_reach(intake, pump.max_depth_m) }
+  if not hole.lets_through(pump.width_mm, intake) { fail Obstacle.too_wide(intake) }
+
+  effort = pump.effort(rods: pump.pipe_m * pipes, lift: level)
+  if effort > pump.max_effort_n { fail Obstacle.too_heavy(effort, pump.max_effort_n) }
+  Installation { pump, pipes, intake_m: intake, lowest_level_m: level, effort_n: effort }
+}

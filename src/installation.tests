@@ -1,0 +1,43 @@
+import ./samples
+
+// Plans in the sample borehole, which is screened from 33 m to 42 m, and ends at 48 m.
+fn plan_at(level: Depth, pump: Pump = samples.pump()) -> Installation {
+  plan(pump, level, samples.borehole(), samples.clearances())
+}
+
+fn strong_pump() -> Pump {
+  Pump { ..samples.pump(), max_depth_m: 100, max_effort_n: 1000 }
+}
+
+test "a millimetre short of the margin takes another whole pipe" {
+  expect plan_at(19.5) is Installation { pipes: 7, intake_m: 21.5, .. }
+  expect plan_at(19.501) is Installation { pipes: 8, intake_m: 24.5, .. }
+}
+
+test "even a long cylinder in shallow water hangs from a pipe" {
+  expect plan_at(0, Pump { ..samples.pump(), cylinder_m: 8 }).pipes == 1
+}
+
+test "a cylinder that would be beside a screen goes below it" {
+  expect plan_at(28.5).intake_m == 30.5
+  expect plan_at(28.501).intake_m == 42.5
+}
+
+test "the intake may come down to the clearance above the bottom, and no further" {
+  expect plan_at(43.5, strong_pump()).intake_m == 45.5
+  expect plan_at(43.501, strong_pump()) fails :no_room(43.501)
+  expect plan_at(43, Pump { ..strong_pump(), cylinder_m: 0.501 }) fails :no_room(43)
+}
+
+test "a pump has to pass the narrowest casing above its intake" {
+  wide = Pump { ..strong_pump(), width_mm: 80 }
+  expect plan_at(20, wide).pipes == 8
+  expect plan_at(30, wide) fails :too_wide(42.5)
+}
+
+test "reach and effort may be at their limits, and no more" {
+  at_limits = Pump { ..samples.pump(), max_depth_m: 24.5, max_effort_n: 165 }
+  expect plan_at(20, at_limits).effort_n == 165
+  expect plan_at(20, Pump { ..at_limits, max_depth_m: 24.499 }) fails :out_of_reach(24.5, 24.499)
+  expect plan_at(20, Pump { ..at_limits, max_effort_n: 164 }) fails :too_heavy(165, 164)
+}
