@@ -4,6 +4,7 @@ import ./forecast { DrySeason }
 import ./installation { Clearances }
 import ./pump { Pump }
 import ./pumping_test { PumpingTest, Reading }
+import ./survey { Survey }
 import ./units { Depth, Minutes }
 import ./village { Village }
 import ./water { Limit, Result, Value, Water }
@@ -85,3 +86,14 @@ pub fn pump() -> Pump {
 }
 
 pub fn clearances() -> Clearances { Clearances { below_water_m: 2, above_bottom_m: 2.5 } }
+
+pub fn survey() -> Survey {
+  Survey {
+    borehole: borehole(),
+    test: pumping_test(),
+    dry_season: dry_season(),
+    village: village(),
+    water: water(),
+    clearances: clearances(),
+  }
+}
