@@ -4,7 +4,8 @@ import ./installation { Installation, Obstacle }
 import ./pump { Corrosion, Pump, PumpTable }
 import ./pumping_test { Flaw }
 import ./survey { Survey }
-import ./units { Metres }
+import ./units { Hundredths, Metres }
+import ./village
 import ./water { Concern }
 
 // Only an approval has installation depths, so that nobody installs from any other verdict.
@@ -59,14 +60,27 @@ pub fn Objection.can_be_retested(self) -> Bool {
 
 fn Rejection.can_be_retested(self) -> Bool { @objections.all(each => each.can_be_retested()) }
 
+spec fn is_village_level(survey: Survey, level: Metres?) -> Bool {
+  can_predict = pumping_test.is_adequate(survey.test, survey.criteria)
+    and village.is_served(survey.village, survey.test.rate())
+  lowest = level else return not can_predict
+  can_predict and lowest == predicted_level(survey, survey.village.needed_rate())
+}
+
 // The lowest level at the village's own rate, if the test is good enough to predict it.
 fn village_level(survey: Survey) -> Metres? {
+  claim is_village_level(survey, result)
+
   rate = survey.village.needed_rate()
   if not survey.test.flaws(survey.criteria).is_empty() or rate > survey.test.rate() { return none }
   forecast.lowest_level(survey.test, survey.dry_season, survey.village, rate)
 }
 
 fn borehole_findings(survey: Survey, level: Metres?) -> List<Finding> {
+  proved require is_village_level(survey, level)
+
+  claim result.is_empty() == is_sound(survey)
+
   var findings = survey.test.flaws(survey.criteria).map(flaw => Finding.flawed_test(flaw))
 
   // A flawed test can't condemn a borehole.
@@ -85,6 +99,12 @@ fn borehole_findings(survey: Survey, level: Metres?) -> List<Finding> {
 // A fast pump takes the water lower than the village's average rate would, so each pump gets a
 // forecast of its own.
 fn install(survey: Survey, pump: Pump, level: Metres?) -> Installation fails Objection {
+  proved require is_village_level(survey, level)
+
+  claim every pipes: Int {
+    if is_sound(survey) and suits(survey, pump, pipes) { succeeds and result.pipes <= pipes }
+  }
+
   if pump.flow_l_min < survey.village.needed_rate() { fail :too_slow }
   at_village_rate = level else fail :no_forecast
   if pump.flow_l_min > survey.test.rate() { fail :faster_than_test }
@@ -102,6 +122,18 @@ fn install(survey: Survey, pump: Pump, level: Metres?) -> Installation fails Obj
 type Fit = suits(Installation) | rejected(Rejection)
 
 fn fit(survey: Survey, pump: Pump, level: Metres?) -> Fit {
+  proved require is_village_level(survey, level)
+
+  claim if result is :suits(planned) {
+    planned.pump == pump and suits(survey, pump, planned.pipes) and is_safe(survey, planned)
+  }
+
+  claim every pipes: Int {
+    if is_sound(survey) and suits(survey, pump, pipes) {
+      result is :suits(planned) and planned.pipes <= pipes
+    }
+  }
+
   corrosion = pump.corrosion(survey.water).map(risk => Objection.corrodes(risk))
   planned = install(survey, pump, level) catch objection {
     return :rejected(Rejection { pump, objections: [objection] + corrosion })
@@ -127,13 +159,87 @@ fn verdict(findings: [Finding], installations: [Installation], rejections: [Reje
   }
 }
 
+// The test was adequate, the water came back and is drinkable, and the borehole can give the
+// village's rate all season.
+spec fn is_sound(survey: Survey) -> Bool {
+  pumping_test.is_adequate(survey.test, survey.criteria)
+    and survey.test.has_recovered(survey.criteria)
+    and water.is_drinkable(survey.water)
+    and village.is_served(survey.village, survey.test.rate())
+    and predicted_level(survey, survey.village.needed_rate()) <= survey.borehole.main_inflow_m
+}
+
+// All that a pump must meet with this many pipes, in a borehole that is sound.
+spec fn suits(survey: Survey, design: Pump, pipes: Int) -> Bool {
+  village.is_served(survey.village, design.flow_l_min)
+    and design.flow_l_min <= survey.test.rate()
+    and pump.withstands(design, survey.water)
+    and level_with(survey, design) <= survey.borehole.main_inflow_m
+    and installation.can_install(
+      design,
+      pipes,
+      level_with(survey, design),
+      survey.borehole,
+      survey.clearances,
+    )
+}
+
+spec fn predicted_level(survey: Survey, rate: Hundredths) -> Metres {
+  forecast.lowest_level(survey.test, survey.dry_season, survey.village, rate)
+}
+
+spec fn level_with(survey: Survey, design: Pump) -> Metres {
+  max(
+    predicted_level(survey, survey.village.needed_rate()),
+    predicted_level(survey, design.flow_l_min),
+  )
+}
+
+// What the village depends on, in the figures that the installer is given.
+spec fn is_safe(survey: Survey, planned: Installation) -> Bool {
+  planned.intake_m >= planned.lowest_level_m + survey.clearances.below_water_m
+    and planned.lowest_level_m == level_with(survey, planned.pump)
+    and forecast.allows_for(
+      planned.lowest_level_m, survey.test, survey.dry_season, planned.pump.flow_l_min,
+    )
+    and planned.intake_m > survey.test.rest_level_m + survey.dry_season.drop_m
+    and planned.intake_m == planned.pump.pipe_m * planned.pipes + planned.pump.cylinder_m
+    and planned.intake_m + survey.clearances.above_bottom_m <= survey.borehole.depth()
+}
+
 pub fn assess(survey: Survey, pumps: PumpTable) -> Assessment {
+  claim if result.verdict is :approve(approved) {
+    is_sound(survey) and approved.size > 0 and every planned in approved {
+      pumps.has(planned.pump)
+        and suits(survey, planned.pump, planned.pipes)
+        and is_safe(survey, planned)
+    }
+  }
+
+  // No good borehole is turned down, and no pump that suits it is left out or set too deep.
+  claim every design in pumps {
+    every pipes: Int {
+      if is_sound(survey) and suits(survey, design, pipes) {
+        result.verdict is :approve(approved)
+          and approved.any(planned => planned.pump == design and planned.pipes <= pipes)
+      }
+    }
+  }
+
   level = village_level(survey)
   findings = borehole_findings(survey, level)
 
   var installations = List<Installation>(), rejections = List<Rejection>()
-  for pump in pumps {
-    match fit(survey, pump, level) {
+  for at, design in pumps {
+    invariant every done in pumps[..at] {
+      every pipes: Int {
+        if is_sound(survey) and suits(survey, done, pipes) {
+          installations.any(planned => planned.pump == done and planned.pipes <= pipes)
+        }
+      }
+    }
+
+    match fit(survey, design, level) {
       :suits(planned) => installations.push(planned)
       :rejected(rejection) => rejections.push(rejection)
     }
