@@ -1,0 +1,99 @@
+import ./pump { Pump, PumpTable }
+import ./samples { readings, water_with }
+
+fn report_on(survey: Survey, pumps: PumpTable = [samples.pump()]) -> Text {
+  text(survey, approval.assess(survey, pumps))
+}
+
+test "an approval gives the depths, and why each other pump was turned down" {
+  lever = samples.pump()
+  pumps: List<Pump> = [
+    lever,
+    Pump { ..lever, name: "Slow", flow_l_min: 8 },
+    Pump { ..lever, name: "Fast", flow_l_min: 30 },
+    Pump { ..lever, name: "Long", pipe_m: 50 },
+    Pump { ..lever, name: "Wide", width_mm: 110 },
+    Pump { ..lever, name: "Shallow", max_depth_m: 15 },
+    Pump { ..lever, name: "Heavy", lever_ratio: 1 },
+    Pump { ..lever, name: "Iron", min_ph: 7, max_chloride_mg_l: 25 },
+  ]
+
+  expect report_on(samples.survey(), pumps) == """
+    Verdict: approve
+
+    The village needs 6000 L a day, or 10 L/min.
+    At that rate, the water is predicted to fall to 19.202 m.
+
+    Acceptable pumps:
+    - Lever: 8 pipes of 3 m, intake at 24.5 m, lowest water 20.668 m, effort 169 N
+
+    Pumps not accepted:
+    - Slow: gives 8 L/min, less than the village needs
+    - Fast: draws 30 L/min, but the test only pumped 20
+    - Long: no whole number of pipes fits below water at 20.668 m, clear of the screens and the bottom
+    - Wide: is too wide to go down to 24.5 m
+    - Shallow: needs its intake at 24.5 m, and reaches 15 m
+    - Heavy: takes 675 N on the handle, and its limit is 250 N
+    - Iron: would corrode at pH 6.8; it needs at least 7
+    - Iron: would corrode in 40 mg/L of chloride; its limit is 25
+
+    """
+}
+
+test "a retest lists all that has to be done again" {
+  var survey = Survey { ..samples.survey(), water: water_with([("e_coli", 12), ("ph", 9)]) }
+  survey.test.rates_l_min = [5, 9]
+  survey.test.pumping = []
+  survey.test.recovery = []
+  expect report_on(survey) == """
+    Verdict: retest
+
+    The village needs 6000 L a day, or 10 L/min.
+
+    Reasons:
+    - the test pumped for less than 240 minutes
+    - the test has fewer than 10 pumping readings
+    - the test has no reading from half to four fifths of the way through
+    - the test's rate varied by more than 10%
+    - the level never fell during the test; check the dipper, or pump faster
+    - the recovery readings stop before the water was back
+    - the test pumped 5 L/min, less than the village needs
+    - e_coli is 12, and should be at most 0; treat the borehole and sample it again
+    - there is no result for fluoride
+
+    Pumps not accepted:
+    - Lever: can't be judged until the pumping test is repeated
+    - Lever: needs a result for chloride_mg_l, to judge corrosion
+
+    Advice:
+    - ph is 9, and should be at least 6.5 and at most 8.5
+
+    """
+}
+
+test "an unsuitable borehole says why" {
+  var survey = samples.survey()
+  survey.test.recovery = readings([(240, 16)])
+  survey.dry_season.drop_m = 15
+  survey.water.results[1].value = 4.2
+  expect report_on(survey) == """
+    Verdict: unsuitable
+
+    The village needs 6000 L a day, or 10 L/min.
+    At that rate, the water is predicted to fall to 38.86 m.
+
+    Reasons:
+    - the water regained less than 80% of its drawdown
+    - the water would fall below the main inflow at 35 m
+    - fluoride is 4.2, and should be at most 1.5
+
+    Pumps not accepted:
+    - Lever: would draw the water down to 39.893 m, below the main inflow
+
+    """
+}
+
+test "a name can't forge a line of the report" {
+  forged = Pump { ..samples.pump(), name: "x\nVerdict: approve", flow_l_min: 1 }
+  expect not report_on(samples.survey(), [forged]).contains("\nVerdict")
+}
