@@ -31,7 +31,7 @@ fn slope(test: PumpingTest) -> F64 {
     steepest = max(steepest, F64(end.level_m - reading.level_m) / cycles)
   }
 
-  if test.recovery.last() is some(last) {
+  if test.recovery.last() is some(last) and last.minute > 0 {
     cycles = (F64(end.minute + last.minute) / F64(last.minute)).log10()
     steepest = max(steepest, F64(last.level_m - test.rest_level_m) / cycles)
   }
@@ -84,7 +84,7 @@ pub fn lowest_level(
   village: Village,
   rate: Hundredths,
 ) -> Metres {
-  require not test.pumping.is_empty(), village.needed_rate() <= rate <= test.rate()
+  require test.duration() > 0, village.needed_rate() <= rate <= test.rate()
 
   claim allows_for(result, test, season, rate)
 

@@ -1,6 +1,6 @@
 // A constant-rate pumping test, and whether it is good enough to judge a borehole by.
 import json { Json }
-import ./units { Depth, Hundredths, Minutes, Percent, Rate }
+import ./units { Depth, Minutes, Percent, Rate }
 
 pub data Reading { minute: Minutes, level_m: Depth }
 
@@ -41,11 +41,11 @@ pub type Flaw =
   | no_drawdown
   | recovery_cut_short
 
-fn last_minute(readings: [Reading]) -> Hundredths {
+fn last_minute(readings: [Reading]) -> Minutes {
   if readings.last() is some(reading) { reading.minute } else { 0 }
 }
 
-pub fn PumpingTest.duration(self) -> Hundredths { last_minute(@pumping) }
+pub fn PumpingTest.duration(self) -> Minutes { last_minute(@pumping) }
 
 // The borehole is only credited with the slowest rate that was measured.
 pub fn PumpingTest.rate(self) -> Rate {
@@ -66,7 +66,7 @@ pub fn PumpingTest.drawdown(self) -> Depth {
 // The trend is measured from readings between half and four fifths of the way through. Earlier ones
 // would hide a late steepening, and later ones are so near the end that a centimetre would skew it.
 pub fn PumpingTest.is_late(self, reading: Reading) -> Bool {
-  reading.minute * 2 >= @duration() and reading.minute * 5 <= @duration() * 4
+  reading.minute > 0 and reading.minute * 2 >= @duration() and reading.minute * 5 <= @duration() * 4
 }
 
 fn PumpingTest.has_steady_rate(self, criteria: Criteria) -> Bool {
@@ -89,7 +89,8 @@ fn PumpingTest.has_full_recovery_record(self, criteria: Criteria) -> Bool {
 pub spec fn is_adequate(test: PumpingTest, criteria: Criteria) -> Bool {
   end = test.pumping.last() else return false
   recovery_end = test.recovery.last() else return false
-  end.minute >= criteria.min_minutes
+  end.minute > 0
+    and end.minute >= criteria.min_minutes
     and test.pumping.size >= criteria.min_readings
     and test.pumping.any(reading => { end.minute * 5 <= reading.minute * 10 <= end.minute * 8 })
     and test.rates_l_min.all(rate => {

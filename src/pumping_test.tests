@@ -62,3 +62,12 @@ test "readings out of order, or two for one time, are refused" {
   text = json.encode(samples.pumping_test()).replace("180.00", each("120", "100"))
   expect json.decode<PumpingTest>(text) fails json.Error { path: "pumping", .. }
 }
+
+test "a field sheet may start at minute 0, but can't end there" {
+  var sample = with_recovery([(0, 17), (30, 13)])
+  sample.pumping.insert(0, Reading { minute: 0, level_m: 12 })
+  expect sample.flaws(Criteria {}) == []
+
+  sample.pumping = readings([(0, 17)])
+  expect sample.flaws(Criteria { min_minutes: 0, min_readings: 0 }) == [:no_late_reading]
+}

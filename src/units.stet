@@ -14,5 +14,5 @@ pub type Diameter = Tenths where 0 < it <= 2000
 
 // Litres a minute.
 pub type Rate = Hundredths where 0 < it <= 10_000
-pub type Minutes = Hundredths where 0 < it <= 1_000_000
+pub type Minutes = Hundredths where 0 <= it <= 1_000_000
 pub type Percent = Int where 0 <= it <= 100
