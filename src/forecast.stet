@@ -4,7 +4,7 @@
 // the slope here, each time the minutes of pumping grow tenfold. Wherever there is a choice, it
 // takes the one that gives the deeper level.
 import json { Json }
-import ./pumping_test { PumpingTest }
+import ./pumping_test { PumpingTest, Reading }
 import ./units { Depth, Hundredths, Metres }
 import ./village { Village }
 
@@ -31,12 +31,17 @@ fn slope(test: PumpingTest) -> F64 {
     steepest = max(steepest, F64(end.level_m - reading.level_m) / cycles)
   }
 
-  if test.recovery.last() is some(last) and last.minute > 0 {
-    cycles = (F64(end.minute + last.minute) / F64(last.minute)).log10()
-    steepest = max(steepest, F64(last.level_m - test.rest_level_m) / cycles)
-  }
+  max(
+    steepest,
+    max(recovery_slope(test, test.timely_recovery()), recovery_slope(test, test.recovery.last())),
+  )
+}
 
-  steepest
+// The slope that would leave this much drawdown, this long after the pump stopped.
+fn recovery_slope(test: PumpingTest, reading: Reading?) -> F64 {
+  Reading { minute, level_m } = reading else return 0.0
+  if minute == 0 { return 0.0 }
+  F64(level_m - test.rest_level_m) / (F64(test.duration() + minute) / F64(minute)).log10()
 }
 
 // How many slopes to add to the test's drawdown, when the pump runs this long without a break every

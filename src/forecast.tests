@@ -1,5 +1,4 @@
 import math { pi }
-import ./pumping_test { Reading }
 import ./samples { readings }
 import ./units { Minutes }
 
@@ -47,6 +46,11 @@ test "a poor recovery sets the slope" {
   // After as long again, what is left is the fall for one doubling.
   depleted = PumpingTest { ..steep_test(), recovery: readings([(360, 12)]) }
   expect 17 <= lowest_level(depleted, one_day, village_using(14_400), 20) <= 17.001
+}
+
+test "a full recovery days later doesn't hide a poor one" {
+  sluggish = PumpingTest { ..steep_test(), recovery: readings([(360, 12), (4320, 10)]) }
+  expect 17 <= lowest_level(sluggish, one_day, village_using(14_400), 20) <= 17.001
 }
 
 test "a level that rose during the test isn't expected to go on rising" {

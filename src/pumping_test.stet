@@ -39,7 +39,7 @@ pub type Flaw =
   | no_late_reading
   | unsteady_rate
   | no_drawdown
-  | recovery_cut_short
+  | unclear_recovery
 
 fn last_minute(readings: [Reading]) -> Minutes {
   if readings.last() is some(reading) { reading.minute } else { 0 }
@@ -74,21 +74,29 @@ fn PumpingTest.has_steady_rate(self, criteria: Criteria) -> Bool {
   @rates_l_min.all(rate => (rate - slowest) * 100 <= rate * criteria.max_rate_spread_percent)
 }
 
-// Whether the last reading of the recovery has regained enough of the drawdown.
-pub fn PumpingTest.has_recovered(self, criteria: Criteria) -> Bool {
-  last = @recovery.last() else return false
-  (last.level_m - @rest_level_m) * 100 <= @drawdown() * (100 - criteria.min_recovery_percent)
+fn PumpingTest.is_back(self, reading: Reading, criteria: Criteria) -> Bool {
+  (reading.level_m - @rest_level_m) * 100 <= @drawdown() * (100 - criteria.min_recovery_percent)
 }
 
-// The recovery has to be watched until the water is back, or for as long as it was pumped.
-fn PumpingTest.has_full_recovery_record(self, criteria: Criteria) -> Bool {
-  @has_recovered(criteria) or (@recovery.size > 0 and last_minute(@recovery) >= @duration())
+// The water gets as long to come back as it was pumped for, since even a poor borehole refills if
+// it is left for days. This is the last reading within that time.
+pub fn PumpingTest.timely_recovery(self) -> Reading? {
+  @recovery.last_where(reading => reading.minute <= @duration())
+}
+
+pub fn PumpingTest.has_recovered(self, criteria: Criteria) -> Bool {
+  @timely_recovery() is some(reading) and @is_back(reading, criteria)
+}
+
+// Whether the readings settle it: the water was back in time, or was seen not to be.
+fn PumpingTest.has_clear_recovery(self, criteria: Criteria) -> Bool {
+  @has_recovered(criteria)
+    or @recovery.any(reading => reading.minute >= @duration() and not @is_back(reading, criteria))
 }
 
 // The rules for an adequate test, stated on the readings themselves.
 pub spec fn is_adequate(test: PumpingTest, criteria: Criteria) -> Bool {
   end = test.pumping.last() else return false
-  recovery_end = test.recovery.last() else return false
   end.minute > 0
     and end.minute >= criteria.min_minutes
     and test.pumping.size >= criteria.min_readings
@@ -97,7 +105,7 @@ pub spec fn is_adequate(test: PumpingTest, criteria: Criteria) -> Bool {
       test.rate() * 100 >= rate * (100 - criteria.max_rate_spread_percent)
     })
     and test.pumping.any(reading => reading.level_m > test.rest_level_m)
-    and (test.has_recovered(criteria) or recovery_end.minute >= end.minute)
+    and test.has_clear_recovery(criteria)
 }
 
 pub fn PumpingTest.flaws(self, criteria: Criteria) -> List<Flaw> {
@@ -109,6 +117,6 @@ pub fn PumpingTest.flaws(self, criteria: Criteria) -> List<Flaw> {
   if not @pumping.any(reading => @is_late(reading)) { flaws.push(:no_late_reading) }
   if not @has_steady_rate(criteria) { flaws.push(:unsteady_rate) }
   if @drawdown() == 0 { flaws.push(:no_drawdown) }
-  if not @has_full_recovery_record(criteria) { flaws.push(:recovery_cut_short) }
+  if not @has_clear_recovery(criteria) { flaws.push(:unclear_recovery) }
   flaws
 }

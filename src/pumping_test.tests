@@ -44,8 +44,8 @@ test "a level that never fell shows nothing" {
 
 test "recovery is watched until the water is back, or for as long as the pumping" {
   expect with_recovery([(30, 13)]).flaws(Criteria {}) == []
-  expect with_recovery([]).flaws(Criteria {}) == [:recovery_cut_short]
-  expect with_recovery([(239, 13.001)]).flaws(Criteria {}) == [:recovery_cut_short]
+  expect with_recovery([]).flaws(Criteria {}) == [:unclear_recovery]
+  expect with_recovery([(239, 13.001)]).flaws(Criteria {}) == [:unclear_recovery]
 
   slow = with_recovery([(240, 13.001)])
   expect slow.flaws(Criteria {}) == []
@@ -55,7 +55,7 @@ test "recovery is watched until the water is back, or for as long as the pumping
 test "a test with no readings is flawed, however lax the criteria" {
   empty = PumpingTest { rest_level_m: 12, rates_l_min: [20], pumping: [], recovery: [] }
   lax = Criteria { min_minutes: 0.01, min_readings: 0, min_recovery_percent: 0 }
-  expect empty.flaws(lax) == [:too_short, :no_late_reading, :no_drawdown, :recovery_cut_short]
+  expect empty.flaws(lax) == [:too_short, :no_late_reading, :no_drawdown, :unclear_recovery]
 }
 
 test "readings out of order, or two for one time, are refused" {
@@ -70,4 +70,13 @@ test "a field sheet may start at minute 0, but can't end there" {
 
   sample.pumping = readings([(0, 17)])
   expect sample.flaws(Criteria { min_minutes: 0, min_readings: 0 }) == [:no_late_reading]
+}
+
+test "coming back days later doesn't count as recovering" {
+  sluggish = with_recovery([(240, 15), (4320, 12)])
+  expect sluggish.flaws(Criteria {}) == []
+  expect not sluggish.has_recovered(Criteria {})
+
+  // Nobody saw when this one came back.
+  expect with_recovery([(60, 15), (1440, 12)]).flaws(Criteria {}) == [:unclear_recovery]
 }

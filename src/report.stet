@@ -59,7 +59,7 @@ fn finding_text(finding: Finding, survey: Survey) -> Text {
     :tested_too_slowly =>
       "the test pumped {number(survey.test.rate())} L/min, less than the village needs"
     :poor_recovery =>
-      "the water regained less than {survey.criteria.min_recovery_percent}% of its drawdown"
+      "the water regained less than {survey.criteria.min_recovery_percent}% of its drawdown in time"
     :runs_dry(_) =>
       "the water would fall below the main inflow at {number(survey.borehole.main_inflow_m)} m"
     :unsafe_water(:failed(limit, value)) if limit.is_curable => {
@@ -76,7 +76,8 @@ fn flaw_text(flaw: Flaw, criteria: Criteria) -> Text {
     :no_late_reading => "the test has no reading from half to four fifths of the way through"
     :unsteady_rate => "the test's rate varied by more than {criteria.max_rate_spread_percent}%"
     :no_drawdown => "the level never fell during the test; check the dipper, or pump faster"
-    :recovery_cut_short => "the recovery readings stop before the water was back"
+    :unclear_recovery =>
+      "the readings don't show whether the water came back in as long as it was pumped"
   }
 }
 

@@ -56,7 +56,7 @@ test "a retest lists all that has to be done again" {
     - the test has no reading from half to four fifths of the way through
     - the test's rate varied by more than 10%
     - the level never fell during the test; check the dipper, or pump faster
-    - the recovery readings stop before the water was back
+    - the readings don't show whether the water came back in as long as it was pumped
     - the test pumped 5 L/min, less than the village needs
     - e_coli is 12, and should be at most 0; treat the borehole and sample it again
     - there is no result for fluoride
@@ -83,7 +83,7 @@ test "an unsuitable borehole says why" {
     At that rate, the water is predicted to fall to 38.86 m.
 
     Reasons:
-    - the water regained less than 80% of its drawdown
+    - the water regained less than 80% of its drawdown in time
     - the water would fall below the main inflow at 35 m
     - fluoride is 4.2, and should be at most 1.5
 
