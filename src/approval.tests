@@ -1,4 +1,6 @@
+import ./pumping_test { Reading }
 import ./samples { readings, water_with }
+import ./units { Depth, Minutes }
 import ./village { Village }
 
 // Assesses the sample survey and the sample pump, after a change to the survey.
@@ -103,4 +105,80 @@ test "no retest is asked for if no pump could serve the village anyway" {
   assessment = assess_with(survey => survey.village = Village { ..samples.village(), people: 2000 })
   expect assessment.verdict == :unsuitable and assessment.findings == [:tested_too_slowly]
   expect objections(assessment) == [:too_slow]
+}
+
+// Each mishap alone leads to its verdict. One that spoils the test hides those that only it shows.
+table Mishap         | is_final: Bool | spoils_test: Bool | needs_test: Bool {
+  short_test         | false          | true              | false
+  unsteady_rate      | false          | true              | false
+  poor_recovery      | true           | false             | true
+  drought            | true           | false             | true
+  bacteria           | false          | false             | false
+  fluoride           | true           | false             | false
+  no_chloride_result | false          | false             | false
+  acid               | true           | false             | false
+  short_reach        | true           | false             | true
+  weak_pump          | true           | false             | false
+}
+
+test "every mix of mishaps gets the verdict of the worst one that can be seen" {
+  mix = each(0..(1 << Mishap.all.size))
+  mishaps = Mishap.all.filter(mishap => ((mix >> Int(mishap)) & 1) == 1)
+  var survey = samples.survey(), design = samples.pump()
+  for mishap in mishaps {
+    match mishap {
+      :short_test => survey.criteria.min_minutes = 360
+      :unsteady_rate => survey.test.rates_l_min = [20, 30]
+      :poor_recovery => survey.test.recovery = readings([(240, 13.1)])
+      :drought => survey.dry_season.drop_m = 25
+      :bacteria => survey.water.results[0].value = 9
+      :fluoride => survey.water.results[1].value = 9
+      :no_chloride_result => survey.water.results.truncate(3)
+      :acid => survey.water.results[2].value = 5
+      :short_reach => design.max_depth_m = 15
+      :weak_pump => design.flow_l_min = 5
+    }
+  }
+
+  is_spoiled = mishaps.any(mishap => mishap.spoils_test)
+  given = assess(survey, [design]).verdict
+  if mishaps.is_empty() {
+    expect given is :approve(_)
+  } else if mishaps.any(mishap => mishap.is_final and not (is_spoiled and mishap.needs_test)) {
+    expect given == :unsuitable
+  } else {
+    expect given == :retest
+  }
+}
+
+type Level = Depth where it <= 48
+
+fn in_order(pairs: [(Minutes, Level)]) -> List<Reading> {
+  var ordered =
+    pairs.map(((minute, level_m)) => Reading { minute, level_m }).sorted_by(each => each.minute)
+  ordered.dedup_by(each => each.minute)
+  ordered
+}
+
+test "however odd the readings, an approved intake is below the end-of-season rest level" (
+  rest: Level,
+  pumping: List<(Minutes, Level)>,
+  recovery: List<(Minutes, Level)>,
+  season: forecast.DrySeason,
+  design: Pump,
+) {
+  var survey = Survey { ..samples.survey(), dry_season: season }
+  survey.criteria = pumping_test.Criteria {
+    min_minutes: 0,
+    min_readings: 0,
+    min_recovery_percent: 0,
+  }
+
+  survey.test.rest_level_m = rest
+  survey.test.pumping = in_order(pumping)
+  survey.test.recovery = in_order(recovery)
+
+  assessment = assess(survey, [design, Pump { ..samples.pump(), name: "{design.name} too" }])
+  :approve(installations) = assessment.verdict else return
+  for planned in installations { expect rest + season.drop_m + 2 < planned.intake_m <= 45.5 }
 }
