@@ -24,3 +24,26 @@ them before the verdicts are relied on.
 6. No pump is accepted beyond its reach, effort or corrosion limits, or if it can't lift the
    village's water in a day.
 7. A borehole that passes everything, and has a pump that suits it, is approved.
+
+## Other rules
+- Only an approval lists acceptable pumps and depths. The other verdicts give reasons alone.
+- A flawed test gives no forecast, and can't by itself make a borehole `unsuitable`.
+- The verdict is `unsuitable`, even with a flawed test, if every pump is too slow or would corrode.
+  So it speaks of this borehole with this pump table.
+- Poor recovery is `unsuitable` only if a reading shows it at or after the pumping's length of time.
+  If the readings leave it unclear, the verdict is `retest`.
+- The borehole is credited with the slowest rate that was measured.
+- Where a water test was repeated, the worst result counts. After a treatment, supply only the new
+  results.
+- A value that equals a limit passes, but a pump must be narrower than the casing.
+- A pump with a corrosion limit isn't accepted without the result for it.
+- A cylinder may hang in open rock, or in plain casing below a screen.
+- A rejected pump is given the first obstacle that was found, and each of its corrosion risks.
+- Predicted levels round down the hole to the millimetre, and effort rounds up to the newton.
+- A survey is refused, with no verdict, if it has an unknown field, a margin of 0, a level below the
+  bottom, no screen or open section at or below its main inflow, no required water test, or a result
+  whose name matches no limit (apart from `ph` and `chloride_mg_l`).
+- A pump table is refused if it is empty or repeats a name. Its extra columns are ignored.
+- Numbers are refused, and never rounded, if they are too fine or far beyond any hand pump: depths
+  go by millimetres to 2,000 m, a pipe is 0.1 to 100 m, and a dry season is at most 3,650 days. The
+  message gives the range.
