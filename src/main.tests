@@ -1,5 +1,8 @@
 // These tests run the real main on a simulated machine, with the files in examples/.
 import server/scenarios { CommandResult, run_command }
+import ./pumping_test { Rates }
+import ./samples { readings }
+import ./units { Depth, Minutes }
 
 const example_survey: Str = embed "../examples/survey.json"
 const example_pumps: Str = embed "../examples/pumps.csv"
@@ -48,6 +51,122 @@ test "any other verdict exits with 1, and gives no installation" with scenarios 
     expect ran.exit_code == 1 and ran.stdout.starts_with("Verdict: {setback.verdict}\n")
     expect not ran.stdout.contains("Acceptable")
   })
+}
+
+// The example survey, with another pumping test and seasonal drop.
+fn survey_with(
+  take rates: Rates,
+  pumping: [(Minutes, Depth)],
+  recovery: [(Minutes, Depth)],
+  drop: Depth = 4,
+) -> Survey {
+  var survey = json.decode<Survey>(example_survey)
+  survey.test.rates_l_min = rates
+  survey.test.pumping = readings(pumping)
+  survey.test.recovery = readings(recovery)
+  survey.dry_season.drop_m = drop
+  survey
+}
+
+// The pump had to stop after 40 minutes, with the water at 44 m.
+fn emptied_at(take rates: Rates, drop: Depth = 4) -> Survey {
+  minutes: List<Int> = [1, 2, 3, 4, 6, 8, 10, 15, 20, 30, 40]
+  pumping = minutes.map(minute => (Minutes.units(100 * minute), Depth.units(12_000 + 800 * minute)))
+  survey_with(rates, pumping, [(40, 41), (240, 33)], drop)
+}
+
+// A full test, but at half the village's rate.
+fn pumped_slowly(levels: [Depth]) -> Survey {
+  minutes: List<Minutes> = [1, 2, 4, 8, 15, 30, 60, 120, 180, 240]
+  survey_with([5], List.filled_by(minutes.size, at => (minutes[at], levels[at])), [(240, 12.5)])
+}
+
+fn emptied_slowly() -> Survey {
+  pumped_slowly([20, 23.01, 26.02, 29.03, 31.76, 34.77, 37.78, 40.79, 42.55, 43.8])
+}
+
+// Checks the whole report on a survey that gives no forecast. `levers` is what it says of the two
+// pumps that are fast enough.
+fn expect_report(survey: Survey, verdict: Str, reasons: [Str], levers: Str) {
+  pumps = example_pumps.lines()[..3].join("\n") + "\nSlow,8,3,0.4,60,45,40,0.1,4,90,200,,\n"
+  expected = """
+    Verdict: {verdict}
+
+    The village needs 6000 L a day, or 10 L/min.
+
+    Reasons:
+    - {reasons.join("\n- ")}
+
+    Pumps not accepted:
+    - Lever with PVC pipe: {levers}
+    - Lever with galvanised pipe: {levers}
+    - Lever with galvanised pipe: would corrode at pH 6.2; it needs at least 6.5
+    - Slow: gives 8 L/min, less than the village needs
+
+    Advice:
+    - ph is 6.2, and should be at least 6.5 and at most 8.5
+
+    """
+  with_files(json.encode(survey), pumps, () => {
+    expect run_command("s p") == CommandResult { exit_code: 1, stdout: expected }
+  })
+}
+
+fn expect_unsuitable(survey: Survey, reasons: [Str]) {
+  expect_report(survey, "unsuitable", reasons, "would draw the water below the main inflow")
+}
+
+fn expect_retest(survey: Survey, reasons: [Str]) {
+  expect_report(survey, "retest", reasons, "can't be judged until the pumping test is repeated")
+}
+
+const too_short = "the test pumped for less than 240 minutes"
+const too_slow = "the test pumped 5 L/min, less than the village needs"
+const runs_dry = "the water would fall below the main inflow at 35 m"
+
+test "a hole that was emptied at the village's rate is unsuitable" with scenarios {
+  expect_unsuitable(emptied_at([10]), [too_short, runs_dry])
+}
+
+test "a hole that was emptied at half the village's rate is unsuitable" with scenarios {
+  expect_unsuitable(emptied_slowly(), [too_slow, runs_dry])
+}
+
+test "a hole that was emptied by a much faster pump gets a retest" with scenarios {
+  expect_retest(emptied_at([30]), [too_short])
+}
+
+// At 10 of the 16 L/min, the drawdown of 32 m would be 20 m.
+test "water that would be exactly at the inflow gets a retest" with scenarios {
+  expect_retest(emptied_at([15, 16], drop: 3), [too_short])
+}
+
+test "water that would be a millimetre below the inflow is unsuitable" with scenarios {
+  expect_unsuitable(emptied_at([15, 16], drop: 3.001), [too_short, runs_dry])
+}
+
+test "a slow test's drawdown isn't scaled up" with scenarios {
+  survey = pumped_slowly([22.24, 22.84, 23.44, 24.05, 24.59, 25.19, 25.8, 26.4, 26.75, 27])
+  expect_retest(survey, [too_slow])
+}
+
+test "the season alone can dry a hole that has no readings" with scenarios {
+  expect_unsuitable(survey_with([20.5, 20, 21], [], [], drop: 24), [
+    too_short,
+    "the test has fewer than 10 pumping readings",
+    "the test has no reading from half to four fifths of the way through",
+    "the level never fell during the test; check the dipper, or pump faster",
+    "the readings don't show whether the water came back in as long as it was pumped",
+    runs_dry,
+  ])
+}
+
+test "running dry comes after the test's reasons, and before the water's" with scenarios {
+  var survey = emptied_slowly()
+  survey.water.results[0].value = 5
+  bacteria =
+    "e_coli_per_100_ml is 5, and should be at most 0; treat the borehole and sample it again"
+  expect_unsuitable(survey, [too_slow, runs_dry, bacteria])
 }
 
 table SurveySlip | from: Str            | to: Str              | message: Str {
