@@ -60,11 +60,14 @@ pub fn Objection.can_be_retested(self) -> Bool {
 
 fn Rejection.can_be_retested(self) -> Bool { @objections.all(each => each.can_be_retested()) }
 
-spec fn is_village_level(survey: Survey, level: Metres?) -> Bool {
-  can_predict = pumping_test.is_adequate(survey.test, survey.criteria)
+spec fn can_predict(survey: Survey) -> Bool {
+  pumping_test.is_adequate(survey.test, survey.criteria)
     and village.is_served(survey.village, survey.test.rate())
-  lowest = level else return not can_predict
-  can_predict and lowest == predicted_level(survey, survey.village.needed_rate())
+}
+
+spec fn is_village_level(survey: Survey, level: Metres?) -> Bool {
+  lowest = level else return not can_predict(survey)
+  can_predict(survey) and lowest == predicted_level(survey, survey.village.needed_rate())
 }
 
 // The lowest level at the village's own rate, if the test is good enough to predict it.
@@ -207,6 +210,19 @@ spec fn is_safe(survey: Survey, planned: Installation) -> Bool {
     and planned.intake_m + survey.clearances.above_bottom_m <= survey.borehole.depth()
 }
 
+// The rest level, the seasonal drop and some reading's drawdown add up to below the main inflow,
+// both as it was measured and when it is scaled to the village's rate from any measured rate.
+spec fn is_shown_dry(survey: Survey) -> Bool {
+  rest = survey.test.rest_level_m.units
+  room = survey.borehole.main_inflow_m.units - rest - survey.dry_season.drop_m.units
+  room < 0 or any reading in survey.test.pumping {
+    drawdown = reading.level_m.units - rest
+    drawdown > room and every rate in survey.test.rates_l_min {
+      drawdown * survey.village.needed_rate().units > room * rate.units
+    }
+  }
+}
+
 pub fn assess(survey: Survey, pumps: PumpTable) -> Assessment {
   claim if result.verdict is :approve(approved) {
     is_sound(survey) and approved.size > 0 and every planned in approved {
@@ -224,6 +240,15 @@ pub fn assess(survey: Survey, pumps: PumpTable) -> Assessment {
           and approved.any(planned => planned.pump == design and planned.pipes <= pipes)
       }
     }
+  }
+
+  // No crew is sent back to a borehole whose readings already show that it runs dry.
+  claim if is_shown_dry(survey) { result.verdict is :unsuitable }
+
+  // Nor is a borehole said to run dry on anything less, unless there is a forecast.
+  claim if not can_predict(survey) {
+    result.lowest_level_m is none
+      and result.findings.any(each => each is :runs_dry(_)) == is_shown_dry(survey)
   }
 
   level = village_level(survey)
