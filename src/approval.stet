@@ -11,12 +11,13 @@ import ./water { Concern }
 // Only an approval has installation depths, so that nobody installs from any other verdict.
 pub type Verdict = approve(List<Installation>) | retest | unsuitable
 
-// Something that stands in the way of approval, whichever pump is chosen.
+// Something that stands in the way of approval, whichever pump is chosen. Here and in an
+// Objection, there is a lowest level only if the test gave a forecast.
 pub type Finding =
   | flawed_test(Flaw)
   | tested_too_slowly
   | poor_recovery
-  | runs_dry(lowest_level: Metres)
+  | runs_dry(lowest_level: Metres?)
   | unsafe_water(Concern)
 
 // Something that stands in the way of one pump.
@@ -24,7 +25,7 @@ pub type Objection =
   | too_slow
   | no_forecast
   | faster_than_test
-  | draws_below_inflow(lowest_level: Metres)
+  | draws_below_inflow(lowest_level: Metres?)
   | cannot_install(Obstacle)
   | corrodes(Corrosion)
 
@@ -65,35 +66,53 @@ spec fn can_predict(survey: Survey) -> Bool {
     and village.is_served(survey.village, survey.test.rate())
 }
 
-spec fn is_village_level(survey: Survey, level: Metres?) -> Bool {
-  lowest = level else return not can_predict(survey)
-  can_predict(survey) and lowest == predicted_level(survey, survey.village.needed_rate())
+// What the test says of the water at the village's own rate. One that is too flawed or slow to
+// predict a level may still show that the borehole runs dry.
+type Outlook = predicted(lowest_level: Metres) | dry | unknown
+
+spec fn is_village_outlook(survey: Survey, outlook: Outlook) -> Bool {
+  match outlook {
+    :predicted(lowest) => can_predict(survey)
+      and lowest == predicted_level(survey, survey.village.needed_rate())
+      and if is_shown_dry(survey) { lowest > survey.borehole.main_inflow_m }
+    :dry => not can_predict(survey) and is_shown_dry(survey)
+    :unknown => not can_predict(survey) and not is_shown_dry(survey)
+  }
 }
 
-// The lowest level at the village's own rate, if the test is good enough to predict it.
-fn village_level(survey: Survey) -> Metres? {
-  claim is_village_level(survey, result)
+fn village_outlook(survey: Survey) -> Outlook {
+  claim is_village_outlook(survey, result)
 
   rate = survey.village.needed_rate()
-  if not survey.test.flaws(survey.criteria).is_empty() or rate > survey.test.rate() { return none }
-  forecast.lowest_level(survey.test, survey.dry_season, survey.village, rate)
+  if survey.test.flaws(survey.criteria).is_empty() and rate <= survey.test.rate() {
+    return :predicted(forecast.lowest_level(survey.test, survey.dry_season, survey.village, rate))
+  }
+
+  at_best = forecast.best_case_level(survey.test, survey.dry_season, rate)
+  if at_best > survey.borehole.main_inflow_m { :dry } else { :unknown }
 }
 
-fn borehole_findings(survey: Survey, level: Metres?) -> List<Finding> {
-  proved require is_village_level(survey, level)
+fn borehole_findings(survey: Survey, outlook: Outlook) -> List<Finding> {
+  proved require is_village_outlook(survey, outlook)
 
   claim result.is_empty() == is_sound(survey)
+  claim if is_shown_dry(survey) { result.any(each => each is :runs_dry(_)) }
+  claim if outlook is :unknown { not result.any(each => each is :runs_dry(_)) }
 
   var findings = survey.test.flaws(survey.criteria).map(flaw => Finding.flawed_test(flaw))
 
-  // A flawed test can't condemn a borehole.
+  // A flawed test can't condemn a borehole for its recovery.
   if findings.is_empty() and not survey.test.has_recovered(survey.criteria) {
     findings.push(:poor_recovery)
   }
 
   if survey.village.needed_rate() > survey.test.rate() { findings.push(:tested_too_slowly) }
-  if level is some(lowest) and lowest > survey.borehole.main_inflow_m {
-    findings.push(:runs_dry(lowest))
+  match outlook {
+    :predicted(lowest) => if lowest > survey.borehole.main_inflow_m {
+      findings.push(:runs_dry(lowest))
+    }
+    :dry => findings.push(:runs_dry(none))
+    :unknown => {}
   }
 
   findings + survey.water.concerns().map(concern => Finding.unsafe_water(concern))
@@ -101,15 +120,20 @@ fn borehole_findings(survey: Survey, level: Metres?) -> List<Finding> {
 
 // A fast pump takes the water lower than the village's average rate would, so each pump gets a
 // forecast of its own.
-fn install(survey: Survey, pump: Pump, level: Metres?) -> Installation fails Objection {
-  proved require is_village_level(survey, level)
+fn install(survey: Survey, pump: Pump, outlook: Outlook) -> Installation fails Objection {
+  proved require is_village_outlook(survey, outlook)
 
   claim every pipes: Int {
     if is_sound(survey) and suits(survey, pump, pipes) { succeeds and result.pipes <= pipes }
   }
 
   if pump.flow_l_min < survey.village.needed_rate() { fail :too_slow }
-  at_village_rate = level else fail :no_forecast
+  at_village_rate = match outlook {
+    :predicted(lowest) => lowest
+    :dry => fail :draws_below_inflow(none)
+    :unknown => fail :no_forecast
+  }
+
   if pump.flow_l_min > survey.test.rate() { fail :faster_than_test }
 
   at_pump_rate =
@@ -124,8 +148,8 @@ fn install(survey: Survey, pump: Pump, level: Metres?) -> Installation fails Obj
 
 type Fit = suits(Installation) | rejected(Rejection)
 
-fn fit(survey: Survey, pump: Pump, level: Metres?) -> Fit {
-  proved require is_village_level(survey, level)
+fn fit(survey: Survey, pump: Pump, outlook: Outlook) -> Fit {
+  proved require is_village_outlook(survey, outlook)
 
   claim if result is :suits(planned) {
     planned.pump == pump and suits(survey, pump, planned.pipes) and is_safe(survey, planned)
@@ -138,7 +162,7 @@ fn fit(survey: Survey, pump: Pump, level: Metres?) -> Fit {
   }
 
   corrosion = pump.corrosion(survey.water).map(risk => Objection.corrodes(risk))
-  planned = install(survey, pump, level) catch objection {
+  planned = install(survey, pump, outlook) catch objection {
     return :rejected(Rejection { pump, objections: [objection] + corrosion })
   }
 
@@ -251,8 +275,8 @@ pub fn assess(survey: Survey, pumps: PumpTable) -> Assessment {
       and result.findings.any(each => each is :runs_dry(_)) == is_shown_dry(survey)
   }
 
-  level = village_level(survey)
-  findings = borehole_findings(survey, level)
+  outlook = village_outlook(survey)
+  findings = borehole_findings(survey, outlook)
 
   var installations = List<Installation>(), rejections = List<Rejection>()
   for at, design in pumps {
@@ -264,7 +288,7 @@ pub fn assess(survey: Survey, pumps: PumpTable) -> Assessment {
       }
     }
 
-    match fit(survey, design, level) {
+    match fit(survey, design, outlook) {
       :suits(planned) => installations.push(planned)
       :rejected(rejection) => rejections.push(rejection)
     }
@@ -272,7 +296,7 @@ pub fn assess(survey: Survey, pumps: PumpTable) -> Assessment {
 
   Assessment {
     verdict: verdict(findings, installations, rejections),
-    lowest_level_m: level,
+    lowest_level_m: if outlook is :predicted(level) { level } else { none },
     findings,
     rejections,
     advice: survey.water.advice(),

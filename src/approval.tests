@@ -1,4 +1,4 @@
-import ./pumping_test { Reading }
+import ./pumping_test { Rates, Reading }
 import ./samples { readings, water_with }
 import ./units { Depth, Minutes }
 import ./village { Village }
@@ -60,6 +60,21 @@ test "water that would fall below the main inflow is unsuitable, though the sump
   expect assessment.findings is [:runs_dry(_)]
 }
 
+test "a flawed test can show that the water runs dry, by less than a millimetre" {
+  // At 10 of the 21 L/min, the drawdown of 5 m would be 2.38095 m.
+  var survey = samples.survey()
+  survey.criteria.min_minutes = 360
+  survey.dry_season.drop_m = 20.619
+  expect assess(survey, [samples.pump()]).verdict == :retest
+
+  // And now it would be 2.38143 m.
+  survey.test.pumping[3].level_m = 17.001
+  assessment = assess(survey, [samples.pump()])
+  expect assessment is Assessment { verdict: :unsuitable, lowest_level_m: none, .. }
+  expect assessment.findings == [:flawed_test(:too_short), :runs_dry(none)]
+  expect objections(assessment) == [:draws_below_inflow(none)]
+}
+
 test "a pump may draw the water below the inflow where the village's own rate doesn't" {
   assessment = assess_with(survey => survey.dry_season.drop_m = 19)
   expect assessment.verdict == :unsuitable and assessment.findings == []
@@ -112,7 +127,8 @@ table Mishap         | is_final: Bool | spoils_test: Bool | needs_test: Bool {
   short_test         | false          | true              | false
   unsteady_rate      | false          | true              | false
   poor_recovery      | true           | false             | true
-  drought            | true           | false             | true
+  mild_drought       | true           | false             | true
+  drought            | true           | false             | false
   bacteria           | false          | false             | false
   fluoride           | true           | false             | false
   no_chloride_result | false          | false             | false
@@ -130,6 +146,7 @@ test "every mix of mishaps gets the verdict of the worst one that can be seen" {
       :short_test => survey.criteria.min_minutes = 360
       :unsteady_rate => survey.test.rates_l_min = [20, 30]
       :poor_recovery => survey.test.recovery = readings([(240, 13.1)])
+      :mild_drought => survey.dry_season.drop_m = 20.5
       :drought => survey.dry_season.drop_m = 25
       :bacteria => survey.water.results[0].value = 9
       :fluoride => survey.water.results[1].value = 9
@@ -181,4 +198,32 @@ test "however odd the readings, an approved intake is below the end-of-season re
   assessment = assess(survey, [design, Pump { ..samples.pump(), name: "{design.name} too" }])
   :approve(installations) = assessment.verdict else return
   for planned in installations { expect rest + season.drop_m + 2 < planned.intake_m <= 45.5 }
+}
+
+test "however odd its readings, a flawed test is repeated unless they add up to a dry hole" (
+  rest: Level,
+  drop: Level,
+  rates: Rates,
+  pumping: List<(Minutes, Level)>,
+  recovery: List<(Minutes, Level)>,
+) {
+  assessment = assess_with(survey => {
+    survey.criteria.min_readings = pumping.size + 1
+    survey.dry_season.drop_m = drop
+    survey.test.rest_level_m = rest
+    survey.test.rates_l_min = rates
+    survey.test.pumping = in_order(pumping)
+    survey.test.recovery = in_order(recovery)
+  })
+
+  // The village needs 10 L/min, and the inflow is at 35 m. Multiplying through avoids rounding.
+  var drawdown = 0, fastest = 1000
+  for reading in in_order(pumping) { drawdown = max(drawdown, reading.level_m.units - rest.units) }
+  for rate in rates { fastest = max(fastest, rate.units) }
+  if (rest.units + drop.units) * fastest + drawdown * 1000 > 35_000 * fastest {
+    expect assessment.verdict == :unsuitable
+    expect objections(assessment) == [:draws_below_inflow(none)]
+  } else {
+    expect assessment.verdict == :retest and objections(assessment) == [:no_forecast]
+  }
 }

@@ -99,3 +99,17 @@ pub fn lowest_level(
     else panic("scaling down can't overflow")
   test.rest_level_m + season.drop_m + drawdown
 }
+
+// How low the water would get at this rate, on the kindest view of any test, however flawed or
+// slow: the fastest rate caused all of the drawdown, and neither more time nor a faster rate adds
+// to it. So it can rule a borehole out, but is no forecast.
+pub fn best_case_level(test: PumpingTest, season: DrySeason, rate: Hundredths) -> Metres {
+  require rate > 0
+
+  fastest = test.fastest_rate()
+
+  // Rounding up keeps a level that is less than a millimetre below the inflow below it.
+  drawdown = test.drawdown().mul_div(min(rate.units, fastest.units), fastest.units, :up)
+    else panic("scaling down can't overflow")
+  test.rest_level_m + season.drop_m + drawdown
+}

@@ -54,6 +54,10 @@ pub fn PumpingTest.rate(self) -> Rate {
   @rates_l_min.min() else panic("a test has at least one rate")
 }
 
+pub fn PumpingTest.fastest_rate(self) -> Rate {
+  @rates_l_min.max() else panic("a test has at least one rate")
+}
+
 // The furthest that pumping took the water below its rest level.
 pub fn PumpingTest.drawdown(self) -> Depth {
   claim every reading in @pumping { reading.level_m <= @rest_level_m + result }

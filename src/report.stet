@@ -101,7 +101,8 @@ fn objection_text(objection: Objection, flow: Rate, survey: Survey) -> Text {
     :no_forecast => "can't be judged until the pumping test is repeated"
     :faster_than_test =>
       "draws {number(flow)} L/min, but the test only pumped {number(survey.test.rate())}"
-    :draws_below_inflow(level) =>
+    :draws_below_inflow(none) => "would draw the water below the main inflow"
+    :draws_below_inflow(some(level)) =>
       "would draw the water down to {number(level)} m, below the main inflow"
     :cannot_install(obstacle) => obstacle_text(obstacle)
     :corrodes(risk) => corrosion_text(risk)
