@@ -13,6 +13,10 @@ them before the verdicts are relied on.
    survey does. No limits and no regional figures are built in.
 5. **May a pump draw faster than the borehole was tested?** We say no, and ask for a retest, since
    drawdown can grow faster than the rate does.
+6. **What if the faster test that a pump needs can't be done?** A borehole may serve the village's
+   rate, and yet be emptied at the rate of the slowest pump in the table. Both tests give `retest`,
+   since the sum for a dry borehole goes by the village's rate. A slower pump in the table is the
+   way out.
 
 ## Rules that must always hold
 1. An approved intake lies below the predicted lowest water level by at least the supplied margin.
@@ -24,15 +28,25 @@ them before the verdicts are relied on.
 6. No pump is accepted beyond its reach, effort or corrosion limits, or if it can't lift the
    village's water in a day.
 7. A borehole that passes everything, and has a pump that suits it, is approved.
+8. Nobody is sent to retest a borehole whose readings already show, by the sum in README.md, that it
+   runs dry.
+9. A test that is slower than the village needs never leads to approval.
+10. That sum never changes the answer to an adequate test that was fast enough for the village.
 
 ## Other rules
 - Only an approval lists acceptable pumps and depths. The other verdicts give reasons alone.
-- A flawed test gives no forecast, and can't by itself make a borehole `unsuitable`.
+- A flawed test's readings make a borehole `unsuitable` only by the sum for a dry borehole, and never
+  for poor recovery. The sum uses the village's rate as it is reported, rounded up to 0.01 L/min, and
+  is not itself rounded. One deep pumping reading is enough, and recovery readings don't count.
+- When that sum rules out a borehole with no forecast, its reason follows the test's and comes before
+  the water's. Each pump that is fast enough "would draw the water below the main inflow". The
+  library's `runs_dry` and `draws_below_inflow` then hold no level.
 - The verdict is `unsuitable`, even with a flawed test, if every pump is too slow or would corrode.
   So it speaks of this borehole with this pump table.
 - Poor recovery is `unsuitable` only if a reading shows it at or after the pumping's length of time.
   If the readings leave it unclear, the verdict is `retest`.
-- The borehole is credited with the slowest rate that was measured.
+- The borehole is credited with the slowest rate that was measured, except in the sum for a dry
+  borehole.
 - Where a water test was repeated, the worst result counts. After a treatment, supply only the new
   results.
 - A value that equals a limit passes, but a pump must be narrower than the casing.

@@ -81,6 +81,13 @@ deepest that the intake may be. Leave a corrosion limit blank if the pump has no
 The verdict is `approve` if the first three hold and a pump suits. It is `retest` if all that stands
 in the way is a flawed or slow test, a missing result or a curable failure, and otherwise `unsuitable`.
 
+**A flawed or slow test gives no predicted level, but can still show that the borehole runs dry.**
+Add up the rest level, the whole seasonal drop, and the deepest drawdown during pumping, or 0 if there
+was none. If the fastest measured rate was above the village's, the drawdown is first scaled down by
+the village's rate ÷ the fastest rate. It is never scaled up. If the sum is below the main inflow,
+and not just at it, the verdict is `unsuitable`. So a hole that was emptied at the village's rate is
+turned down, while one that was emptied by a much faster pump gets a `retest`.
+
 ## What is proved, and what is tested
 Proved, for each call of `approval.assess` that returns:
 - An approved intake is below the predicted lowest level by at least the margin.
@@ -94,10 +101,13 @@ Proved, for each call of `approval.assess` that returns:
   calculated effort is within its limit.
 - A borehole that meets every rule is approved if a pump suits it, with each pump that does, on the
   fewest pipes.
+- A borehole whose readings show, by the sum above, that it runs dry is always `unsuitable`. A flawed
+  or slow test gives no predicted level, and has running dry among the borehole's reasons only when
+  that sum shows it.
 
 Only tested:
 - The drawdown that the season adds to the test's. It is compared with Theis's exact solution for an
   ideal aquifer, and not with any real borehole. That it isn't negative is checked on every call.
 - The formula for effort, and judging whether the water recovered.
-- The choice between `retest` and `unsuitable`, and the reasons that are given.
+- The rest of the choice between `retest` and `unsuitable`, and the other reasons that are given.
 - Reading the files and wording the report. Ranges and the order of readings are checked on reading.
