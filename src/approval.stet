@@ -190,7 +190,7 @@ fn verdict(findings: [Finding], installations: [Installation], rejections: [Reje
 // village's rate all season.
 spec fn is_sound(survey: Survey) -> Bool {
   pumping_test.is_adequate(survey.test, survey.criteria)
-    and survey.test.has_recovered(survey.criteria)
+    and pumping_test.is_back_in_time(survey.test, survey.criteria)
     and water.is_drinkable(survey.water)
     and village.is_served(survey.village, survey.test.rate())
     and predicted_level(survey, survey.village.needed_rate()) <= survey.borehole.main_inflow_m

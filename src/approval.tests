@@ -54,6 +54,17 @@ test "a borehole that doesn't refill is unsuitable, unless the test was flawed" 
   expect assess(survey, [samples.pump()]).verdict == :retest
 }
 
+test "the survey's own figure for recovery decides the verdict" {
+  // The water regained 78% of its drawdown.
+  var survey = samples.survey()
+  survey.test.recovery = readings([(240, 13.1)])
+  survey.criteria.min_recovery_percent = 78
+  expect assess(survey, [samples.pump()]).verdict is :approve(_)
+
+  survey.criteria.min_recovery_percent = 79
+  expect assess(survey, [samples.pump()]).findings == [:poor_recovery]
+}
+
 test "water that would fall below the main inflow is unsuitable, though the sump has room" {
   assessment = assess_with(survey => survey.dry_season.drop_m = 21)
   expect assessment.verdict == :unsuitable

@@ -45,7 +45,11 @@ fn last_minute(readings: [Reading]) -> Minutes {
   if readings.last() is some(reading) { reading.minute } else { 0 }
 }
 
-pub fn PumpingTest.duration(self) -> Minutes { last_minute(@pumping) }
+pub fn PumpingTest.duration(self) -> Minutes {
+  claim result == if @pumping.last() is some(end) { end.minute } else { 0 }
+
+  last_minute(@pumping)
+}
 
 // The borehole is only credited with the slowest rate that was measured.
 pub fn PumpingTest.rate(self) -> Rate {
@@ -78,22 +82,62 @@ fn PumpingTest.has_steady_rate(self, criteria: Criteria) -> Bool {
   @rates_l_min.all(rate => (rate - slowest) * 100 <= rate * criteria.max_rate_spread_percent)
 }
 
+// The level is at rest, or has made up the required share of some pumping reading's drawdown.
+spec fn has_regained(test: PumpingTest, criteria: Criteria, level: Depth) -> Bool {
+  level <= test.rest_level_m or any pumped in test.pumping {
+    regained = pumped.level_m.units - level.units
+    drawdown = pumped.level_m.units - test.rest_level_m.units
+    regained * 100 >= drawdown * criteria.min_recovery_percent
+  }
+}
+
 fn PumpingTest.is_back(self, reading: Reading, criteria: Criteria) -> Bool {
+  claim result == has_regained(self, criteria, reading.level_m)
+
   (reading.level_m - @rest_level_m) * 100 <= @drawdown() * (100 - criteria.min_recovery_percent)
+}
+
+// The reading is within as long as the pumping lasted, and no later one is.
+pub spec fn is_last_in_time(test: PumpingTest, reading: Reading) -> Bool {
+  reading.minute <= test.duration() and every other in test.recovery {
+    other.minute <= reading.minute or other.minute > test.duration()
+  }
 }
 
 // The water gets as long to come back as it was pumped for, since even a poor borehole refills if
 // it is left for days. This is the last reading within that time.
 pub fn PumpingTest.timely_recovery(self) -> Reading? {
+  claim if result is some(found) { @recovery.has(found) and is_last_in_time(self, found) }
+  claim every reading in @recovery {
+    if is_last_in_time(self, reading) { result == reading }
+  }
+
   @recovery.last_where(reading => reading.minute <= @duration())
 }
 
+pub spec fn is_back_in_time(test: PumpingTest, criteria: Criteria) -> Bool {
+  any reading in test.recovery {
+    is_last_in_time(test, reading) and has_regained(test, criteria, reading.level_m)
+  }
+}
+
+// The water was still down once it had had as long as the pumping lasted.
+pub spec fn is_seen_not_back(test: PumpingTest, criteria: Criteria) -> Bool {
+  any reading in test.recovery {
+    reading.minute >= test.duration() and not has_regained(test, criteria, reading.level_m)
+  }
+}
+
 pub fn PumpingTest.has_recovered(self, criteria: Criteria) -> Bool {
+  claim result == is_back_in_time(self, criteria)
+
   @timely_recovery() is some(reading) and @is_back(reading, criteria)
 }
 
 // Whether the readings settle it: the water was back in time, or was seen not to be.
 fn PumpingTest.has_clear_recovery(self, criteria: Criteria) -> Bool {
+  claim result == (is_back_in_time(self, criteria) or is_seen_not_back(self, criteria))
+
   @has_recovered(criteria)
     or @recovery.any(reading => reading.minute >= @duration() and not @is_back(reading, criteria))
 }
@@ -109,7 +153,7 @@ pub spec fn is_adequate(test: PumpingTest, criteria: Criteria) -> Bool {
       test.rate() * 100 >= rate * (100 - criteria.max_rate_spread_percent)
     })
     and test.pumping.any(reading => reading.level_m > test.rest_level_m)
-    and test.has_clear_recovery(criteria)
+    and (is_back_in_time(test, criteria) or is_seen_not_back(test, criteria))
 }
 
 pub fn PumpingTest.flaws(self, criteria: Criteria) -> List<Flaw> {

@@ -80,3 +80,30 @@ test "coming back days later doesn't count as recovering" {
   // Nobody saw when this one came back.
   expect with_recovery([(60, 15), (1440, 12)]).flaws(Criteria {}) == [:unclear_recovery]
 }
+
+test "the water has to regain the share that the survey asks for" {
+  // Each per cent of the drawdown of 5 m is 5 cm.
+  min_recovery_percent: Percent = each(0, 50, 79, 81, 95, 100)
+  criteria = Criteria { min_recovery_percent }
+  enough = Depth.units(17_000 - 50 * min_recovery_percent)
+  expect with_recovery([(240, enough)]).has_recovered(criteria)
+  expect not with_recovery([(240, enough + 0.001)]).has_recovered(criteria)
+}
+
+test "water that came back and then fell again in time hasn't recovered" {
+  relapsed = with_recovery([(30, 12.5), (240, 15)])
+  expect not relapsed.has_recovered(Criteria {})
+  expect relapsed.flaws(Criteria {}) == []
+
+  expect with_recovery([(30, 12.5), (239.99, 15)]).flaws(Criteria {}) == [:unclear_recovery]
+  expect with_recovery([(30, 12.5), (240.01, 15)]).has_recovered(Criteria {})
+}
+
+test "the criteria that a survey leaves out are those in README.md" {
+  expect json.decode_strict<Criteria>("\{}") == Criteria {
+    min_minutes: 240,
+    min_readings: 10,
+    max_rate_spread_percent: 10,
+    min_recovery_percent: 80,
+  }
+}
