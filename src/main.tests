@@ -169,12 +169,16 @@ test "running dry comes after the test's reasons, and before the water's" with s
   expect_unsuitable(survey, [too_slow, runs_dry, bacteria])
 }
 
-table SurveySlip | from: Str            | to: Str              | message: Str {
-  misspelled     | "other_litres"       | "other_liters"       | `"village": line 38: other_liters isn't allowed here. Did you mean other_litres?`
-  no_margin      | `"below_water_m": 2` | `"below_water_m": 0` | `"clearances.below_water_m": must be more than 0 and at most 2000`
-  rising         | `"drop_m": 4`        | `"drop_m": -4`       | `"dry_season.drop_m": must be 0 to 2000`
-  too_deep       | "16.88"              | "168.8"              | "a water level is below the bottom of the borehole"
-  no_value       | "0.002"              | "null"               | `"water.results[1].value": is null`
+table SurveySlip | from: Str            | to: Str               | message: Str {
+  misspelled     | "other_litres"       | "other_liters"        | `"village": line 38: other_liters isn't allowed here. Did you mean other_litres?`
+  no_margin      | `"below_water_m": 2` | `"below_water_m": 0`  | `"clearances.below_water_m": must be more than 0 and at most 2000`
+  rising         | `"drop_m": 4`        | `"drop_m": -4`        | `"dry_season.drop_m": must be 0 to 2000`
+  too_deep       | "16.88"              | "168.8"               | "a water level is below the bottom of the borehole"
+  deep_rest      | `"rest_level_m": 12` | `"rest_level_m": 120` | "a water level is below the bottom of the borehole"
+  deep_recovery  | "13.39"              | "133.9"               | "a water level is below the bottom of the borehole"
+  no_rate        | "20.5, 20, 21"       | ""                    | `"test.rates_l_min": needs at least one rate`
+  zero_rate      | "20.5"               | "0"                   | `"test.rates_l_min[0]": must be more than 0 and at most 10000`
+  no_value       | "0.002"              | "null"                | `"water.results[1].value": is null`
 }
 
 test "a mistake in the survey is refused" with scenarios {
@@ -187,6 +191,11 @@ test "a mistake in the survey is refused" with scenarios {
 table TableSlip | from: Str       | to: Str               | message: Str {
   no_column     | "min_ph"        | "minph"               | "min_ph: there's no column with this name (no field matches 'minph'), on line 1"
   no_pipe       | "2.85"          | "0"                   | "pipe_m: must be 0.1 to 100, on line 2"
+  long_pipe     | "2.85"          | "100.001"             | "pipe_m: must be 0.1 to 100, on line 2"
+  no_lever      | "0.6,4,80"      | "0.6,0,80"            | "lever_ratio: must be 0.01 to 100, on line 2"
+  free_work     | "0.6,4,80"      | "0.6,4,101"           | "efficiency_percent: must be 1 to 100, on line 2"
+  buoyant_rods  | "0.6,4,80"      | "-0.6,4,80"           | "rod_kg_per_m: must be 0 to 100, on line 2"
+  no_name       | "Direct action" | " "                   | "name: can't be blank, on line 5"
   same_name     | "Direct action" | "Lever with PVC pipe" | "needs at least one pump, and a different name for each"
 }
 
@@ -194,6 +203,14 @@ test "a mistake in the pump table is refused" with scenarios {
   slip = each(TableSlip.all)
   with_files(example_survey, example_pumps.replace(slip.from, slip.to), () => {
     expect run_command("s p") == refused("p: {slip.message}")
+  })
+}
+
+test "extra columns, and spaces around a cell, change nothing" with scenarios {
+  padded = example_pumps.lines().map(line => line.replace(",", " , ") + ",price\n").join("")
+  files: List<(Str, [u8])> = [("s", example_survey), ("p", example_pumps), ("padded", padded)]
+  scenarios.run(main, autostart: false, files: files, () => {
+    expect run_command("s padded") == run_command("s p")
   })
 }
 

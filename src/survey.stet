@@ -24,3 +24,12 @@ fn has_levels_inside(test: PumpingTest, borehole: Borehole) -> Bool {
     and test.pumping.all(reading => reading.level_m <= borehole.depth())
     and test.recovery.all(reading => reading.level_m <= borehole.depth())
 }
+
+// The `where` above is tested wherever a Survey is read or built, so this holds of every one.
+pub proof fn no_level_is_below_the_bottom(survey: Survey) {
+  spec bottom = survey.borehole.casing[survey.borehole.casing.size - 1].to_m
+
+  claim survey.test.rest_level_m <= bottom
+  claim every reading in survey.test.pumping { reading.level_m <= bottom }
+  claim every reading in survey.test.recovery { reading.level_m <= bottom }
+}
