@@ -5,7 +5,7 @@
 // takes the one that gives the deeper level.
 import json { Json }
 import ./pumping_test { PumpingTest, Reading }
-import ./units { Depth, Hundredths, Metres }
+import ./units { Depth, Hundredths, Metres, Minutes }
 import ./village { Village }
 
 const minutes_a_day = 1440.0
@@ -20,14 +20,25 @@ pub data DrySeason {
 
 pub DrySeason is Json
 
+// How many times the minutes grow tenfold from one time to another. Floats would divide by zero
+// without a word, so the times have to be apart, and after minute 0.
+fn cycles_between(earlier: Minutes, later: Hundredths) -> F64 {
+  require 0 < earlier < later
+  proved require 0 < earlier < later
+
+  (F64(later) / F64(earlier)).log10()
+}
+
 // The steepest slope, in metres, that either the late pumping or the recovery shows. A small
 // aquifer that is being emptied may only give itself away by not refilling.
 fn slope(test: PumpingTest) -> F64 {
+  proved require test.duration() > 0
+
   end = test.pumping.last() else return 0.0
   var steepest = 0.0
   for reading in test.pumping {
     if not test.is_late(reading) { continue }
-    cycles = (F64(end.minute) / F64(reading.minute)).log10()
+    cycles = cycles_between(reading.minute, end.minute)
     steepest = max(steepest, F64(end.level_m - reading.level_m) / cycles)
   }
 
@@ -39,9 +50,11 @@ fn slope(test: PumpingTest) -> F64 {
 
 // The slope that would leave this much drawdown, this long after the pump stopped.
 fn recovery_slope(test: PumpingTest, reading: Reading?) -> F64 {
+  proved require test.duration() > 0
+
   Reading { minute, level_m } = reading else return 0.0
   if minute == 0 { return 0.0 }
-  F64(level_m - test.rest_level_m) / (F64(test.duration() + minute) / F64(minute)).log10()
+  F64(level_m - test.rest_level_m) / cycles_between(minute, test.duration() + minute)
 }
 
 // How many slopes to add to the test's drawdown, when the pump runs this long without a break every
@@ -59,6 +72,8 @@ fn log_cycles(test_minutes: F64, run_minutes: F64, days: Days) -> F64 {
 
 // What a season of pumping at the test's rate would add to the drawdown that the test showed.
 fn further_drawdown(test: PumpingTest, run_minutes: F64, days: Days) -> Metres {
+  proved require test.duration() > 0
+
   claim result >= 0
 
   metres = slope(test) * log_cycles(F64(test.duration()), run_minutes, days)

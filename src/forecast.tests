@@ -53,6 +53,18 @@ test "a full recovery days later doesn't hide a poor one" {
   expect 17 <= lowest_level(sluggish, one_day, village_using(14_400), 20) <= 17.001
 }
 
+test "water that is still down long afterwards sets the slope, though it was back in time" {
+  // Three times as long again leaves the fall for a third more time, and this run takes that long.
+  depleted = PumpingTest { ..steep_test(), recovery: readings([(360, 10.5), (1080, 10.5)]) }
+  expect 15.5 <= lowest_level(depleted, one_day, village_using(9600), 20) <= 15.501
+}
+
+test "a recovery reading at minute 0 shows no trend, whether or not another follows it" {
+  recovery = readings(each<List<(Minutes, Depth)>>([(0, 15)], [(0, 15), (720, 10)]))
+  sheet = PumpingTest { ..steep_test(), recovery }
+  expect 16 <= lowest_level(sheet, one_day, village_using(14_400), 20) <= 16.001
+}
+
 test "a level that rose during the test isn't expected to go on rising" {
   rising = PumpingTest { ..steep_test(), pumping: readings([(180, 15), (360, 14)]) }
   expect lowest_level(rising, samples.dry_season(), village_using(14_400), 20) == 15 + 4
