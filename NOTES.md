@@ -45,6 +45,11 @@ them before the verdicts are relied on.
   So it speaks of this borehole with this pump table.
 - Poor recovery is `unsuitable` only if a reading shows it at or after the pumping's length of time.
   If the readings leave it unclear, the verdict is `retest`.
+- The recovery's trend comes from two readings: the last within the pumping's length of time, and
+  the last of all. One at minute 0 shows no trend. A day's run that is shorter than the test still
+  gets all of the test's drawdown, scaled to its rate.
+- Recovery is judged by the last reading within the pumping's length of time, so water that came back
+  and fell again by then hasn't recovered.
 - The borehole is credited with the slowest rate that was measured, except in the sum for a dry
   borehole.
 - Where a water test was repeated, the worst result counts. After a treatment, supply only the new

@@ -119,3 +119,98 @@ test "the forecast is within 2 cm of an ideal aquifer that is pumped every day" 
   level = lowest_level(ideal, DrySeason { days, drop_m: 4 }, samples.village(), 15)
   expect (F64(level) - exact).abs() < 0.02
 }
+
+type Time = Int where 0 <= it <= 24
+type Centimetres = Int where 0 <= it <= 3000
+type People = Int where 1 <= it <= 14_400
+
+// Readings on the half hour, so that they often fall at the ends of the windows that the rules
+// give.
+fn half_hourly(levels: [(Time, Centimetres)]) -> List<Reading> {
+  var ordered = readings(levels.map(((time, level)) => {
+    (Minutes.units(3000 * time), Depth.units(10 * level))
+  })).sorted_by(each => each.minute)
+
+  ordered.dedup_by(each => each.minute)
+  ordered
+}
+
+// Five hours of pumping at 20 L/min from a rest level of 10 m, with any levels at all.
+fn odd_test(
+  end: Centimetres,
+  pumping: [(Time, Centimetres)],
+  recovery: [(Time, Centimetres)],
+) -> PumpingTest {
+  PumpingTest {
+    rest_level_m: 10,
+    rates_l_min: [21, 20],
+    pumping: half_hourly(pumping.filter(((time, _)) => time < 10) + [(10, end)]),
+    recovery: half_hourly(recovery),
+  }
+}
+
+// The forecast for an `odd_test`, as README.md and NOTES.md give it, with none of the code's
+// helpers.
+fn plain_level(test: PumpingTest, season: DrySeason, litres: F64, rate: F64) -> F64 {
+  end = F64(test.pumping[test.pumping.size - 1].level_m)
+  var drawdown = 0.0, trend = 0.0
+  for reading in test.pumping {
+    (minute, level) = (F64(reading.minute), F64(reading.level_m))
+    drawdown = max(drawdown, level - 10.0)
+    if 150.0 <= minute <= 240.0 { trend = max(trend, (end - level) / (300.0 / minute).ln()) }
+  }
+
+  for at, reading in test.recovery {
+    (minute, level) = (F64(reading.minute), F64(reading.level_m))
+    counts = at == test.recovery.size - 1 or minute <= 300.0 < F64(test.recovery[at + 1].minute)
+    if counts and minute > 0.0 {
+      trend = max(trend, (level - 10.0) / (1.0 + 300.0 / minute).ln())
+    }
+  }
+
+  // The last day's run, and then what is left of each run before it.
+  run = litres / rate
+  if run > 300.0 { drawdown += trend * (run / 300.0).ln() }
+  for day in 1..season.days {
+    stopped = 1440.0 * F64(day)
+    drawdown += trend * ((stopped + run).ln() - stopped.ln())
+  }
+
+  10.0 + F64(season.drop_m) + drawdown * rate / 20.0
+}
+
+test "the forecast is a plain version's, rounded down the hole" (
+  end: Centimetres,
+  pumping: List<(Time, Centimetres)>,
+  recovery: List<(Time, Centimetres)>,
+  season: DrySeason,
+  people: People,
+  is_gentle: Bool,
+) {
+  test = odd_test(end, pumping, recovery)
+  rate: Hundredths = if is_gentle { 10.01 } else { 20 }
+  plain = plain_level(test, season, F64(people), F64(rate))
+
+  // The code rounds up to the millimetre twice. The nanometre is for the floats.
+  level = F64(lowest_level(test, season, village_using(people), rate))
+  expect plain - 1e-9 <= level < plain + 0.002
+}
+
+test "a longer season, more people or a worse recovery never gives a shallower level" (
+  end: Centimetres,
+  pumping: List<(Time, Centimetres)>,
+  recovery: List<(Time, Centimetres)>,
+  season: DrySeason,
+  people: People,
+  worsened: Size,
+) {
+  var test = odd_test(end, pumping, recovery)
+  village = village_using(people)
+  level = lowest_level(test, season, village, 20)
+  expect lowest_level(test, DrySeason { ..season, days: 3650 }, village, 20) >= level
+  expect lowest_level(test, season, village_using(2 * people), 20) >= level
+
+  if test.recovery.is_empty() { return }
+  test.recovery[worsened % test.recovery.size].level_m += 1
+  expect lowest_level(test, season, village, 20) >= level
+}
