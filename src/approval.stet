@@ -232,6 +232,7 @@ spec fn is_safe(survey: Survey, planned: Installation) -> Bool {
     and planned.intake_m > survey.test.rest_level_m + survey.dry_season.drop_m
     and planned.intake_m == planned.pump.pipe_m * planned.pipes + planned.pump.cylinder_m
     and planned.intake_m + survey.clearances.above_bottom_m <= survey.borehole.depth()
+    and installation.has_true_effort(planned)
 }
 
 // The rest level, the seasonal drop and some reading's drawdown add up to below the main inflow,

@@ -1,7 +1,7 @@
 // Finds how many pipes a pump needs in a borehole, and whether it can work at that depth.
 import json { Json }
 import ./borehole { Borehole }
-import ./pump { Pump }
+import ./pump { Pump, can_lift }
 import ./units { Depth, Metres }
 
 // With no margin, an intake could be level with the water.
@@ -80,10 +80,18 @@ pub spec fn can_install(
   intake = pipes * pump.pipe_m.units + pump.cylinder_m.units
   has_room(pump, pipes, level, hole, gaps)
     and intake <= pump.max_depth_m.units
-    and pump.effort(pump.pipe_m * pipes, level) <= pump.max_effort_n
+    and can_lift(pump, pump.max_effort_n, pump.pipe_m * pipes, level)
     and every section in hole.casing {
       if section.from_m.units < intake { pump.width_mm < section.inner_diameter_mm }
     }
+}
+
+// The effort that the installer is given is the least whole number of newtons that works the pump.
+pub spec fn has_true_effort(planned: Installation) -> Bool {
+  rods = planned.intake_m - planned.pump.cylinder_m
+  rods >= 0
+    and can_lift(planned.pump, planned.effort_n, rods, planned.lowest_level_m)
+    and not can_lift(planned.pump, planned.effort_n - 1, rods, planned.lowest_level_m)
 }
 
 // Only the shallowest place is tried, since going deeper never helps with width, reach or effort.
@@ -93,6 +101,7 @@ pub fn plan(pump: Pump, level: Depth, hole: Borehole, gaps: Clearances) -> Insta
       and result.pump == pump
       and result.lowest_level_m == level
       and result.intake_m.units == result.pipes * pump.pipe_m.units + pump.cylinder_m.units
+      and has_true_effort(result)
   }
 
   claim every other: Int {

@@ -38,9 +38,23 @@ pub type PumpTable = List<Pump>
 
 pub fn Pump.intake_depth(self, pipes: Int) -> Metres { @pipe_m * pipes + @cylinder_m }
 
+// Whether this many newtons on the handle, through the lever and less friction, bear the weight of
+// the rods and of the water over the piston. It takes pi as 3.1416, and gravity as 9.81.
+pub spec fn can_lift(pump: Pump, force: Int, rods: Depth, lift: Depth) -> Bool {
+  // The bore is in tenths of a millimetre, and a cubic millimetre of water is a million nanograms.
+  water_ng = (31_416 / 4) * pump.piston_mm.units * pump.piston_mm.units * lift.units
+  rods_ng = pump.rod_kg_per_m.units * rods.units * 10_000_000
+
+  // Both sides are in units of 1e-14 N.
+  force * pump.lever_ratio.units * pump.efficiency_percent * 10_000_000_000
+    >= (water_ng + rods_ng) * 981
+}
+
 // The force on the handle, in newtons, that raises the rods and the water above the piston. Only
 // the water above the borehole's own level weighs on the piston. The rods' buoyancy is left out.
 pub fn Pump.effort(self, rods: Depth, lift: Depth) -> Int {
+  claim every force: Int { (force >= result) == can_lift(self, force, rods, lift) }
+
   // A tenth of a millimetre of bore, squared, and a millimetre of water make 7.854e-9 kg.
   water = i128(@piston_mm.units) * @piston_mm.units * lift.units * 7854
   nanograms = water + i128(@rod_kg_per_m.units) * rods.units * 10_000_000
