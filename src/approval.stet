@@ -74,6 +74,7 @@ spec fn is_village_outlook(survey: Survey, outlook: Outlook) -> Bool {
   match outlook {
     :predicted(lowest) => can_predict(survey)
       and lowest == predicted_level(survey, survey.village.needed_rate())
+      and forecast.allows_for(lowest, survey.test, survey.dry_season, survey.village.needed_rate())
       and if is_shown_dry(survey) { lowest > survey.borehole.main_inflow_m }
     :dry => not can_predict(survey) and is_shown_dry(survey)
     :unknown => not can_predict(survey) and not is_shown_dry(survey)
@@ -96,6 +97,7 @@ fn borehole_findings(survey: Survey, outlook: Outlook) -> List<Finding> {
   proved require is_village_outlook(survey, outlook)
 
   claim result.is_empty() == is_sound(survey)
+  claim result.all(each => each.can_be_retested()) == not is_ruled_out(survey)
   claim if is_shown_dry(survey) { result.any(each => each is :runs_dry(_)) }
   claim if outlook is :unknown { not result.any(each => each is :runs_dry(_)) }
 
@@ -126,6 +128,8 @@ fn install(survey: Survey, pump: Pump, outlook: Outlook) -> Installation fails O
   claim every pipes: Int {
     if is_sound(survey) and suits(survey, pump, pipes) { succeeds and result.pipes <= pipes }
   }
+
+  claim may_fit(survey, pump) == (succeeds or fails :no_forecast or fails :faster_than_test)
 
   if pump.flow_l_min < survey.village.needed_rate() { fail :too_slow }
   at_village_rate = match outlook {
@@ -160,6 +164,9 @@ fn fit(survey: Survey, pump: Pump, outlook: Outlook) -> Fit {
       result is :suits(planned) and planned.pipes <= pipes
     }
   }
+
+  claim (result is :rejected(rejection) and not rejection.can_be_retested())
+    == not may_suit(survey, pump)
 
   corrosion = pump.corrosion(survey.water).map(risk => Objection.corrodes(risk))
   planned = install(survey, pump, outlook) catch objection {
@@ -201,7 +208,12 @@ spec fn suits(survey: Survey, design: Pump, pipes: Int) -> Bool {
   village.is_served(survey.village, design.flow_l_min)
     and design.flow_l_min <= survey.test.rate()
     and pump.withstands(design, survey.water)
-    and level_with(survey, design) <= survey.borehole.main_inflow_m
+    and fits(survey, design, pipes)
+}
+
+// The pump keeps the water at or above the inflow, and can work under it with this many pipes.
+spec fn fits(survey: Survey, design: Pump, pipes: Int) -> Bool {
+  level_with(survey, design) <= survey.borehole.main_inflow_m
     and installation.can_install(
       design,
       pipes,
@@ -209,6 +221,32 @@ spec fn suits(survey: Survey, design: Pump, pipes: Int) -> Bool {
       survey.borehole,
       survey.clearances,
     )
+}
+
+// No further test or treatment could make the borehole sound. Where there is a forecast, the sum
+// for a dry borehole plays no part.
+spec fn is_ruled_out(survey: Survey) -> Bool {
+  runs_dry = if can_predict(survey) {
+    predicted_level(survey, survey.village.needed_rate()) > survey.borehole.main_inflow_m
+  } else {
+    is_shown_dry(survey)
+  }
+
+  recovers_poorly = pumping_test.is_adequate(survey.test, survey.criteria)
+    and not pumping_test.is_back_in_time(survey.test, survey.criteria)
+  runs_dry or recovers_poorly or water.is_incurable(survey.water)
+}
+
+// Nothing that is known so far is against the pump.
+spec fn may_suit(survey: Survey, design: Pump) -> Bool {
+  may_fit(survey, design) and not pump.is_attacked(design, survey.water)
+}
+
+// The same, leaving corrosion aside. A pump that is faster than the test can't be judged yet.
+spec fn may_fit(survey: Survey, design: Pump) -> Bool {
+  if not village.is_served(survey.village, design.flow_l_min) { return false }
+  if not can_predict(survey) { return not is_shown_dry(survey) }
+  design.flow_l_min > survey.test.rate() or any pipes: Int { fits(survey, design, pipes) }
 }
 
 spec fn predicted_level(survey: Survey, rate: Hundredths) -> Metres {
@@ -267,6 +305,11 @@ pub fn assess(survey: Survey, pumps: PumpTable) -> Assessment {
     }
   }
 
+  // It is given up on exactly when no test could help, either the borehole or any of the pumps.
+  // With the claims above, that leaves a retest for every other case.
+  claim (result.verdict is :unsuitable)
+    == (is_ruled_out(survey) or not pumps.any(design => may_suit(survey, design)))
+
   // No crew is sent back to a borehole whose readings already show that it runs dry.
   claim if is_shown_dry(survey) { result.verdict is :unsuitable }
 
@@ -274,6 +317,12 @@ pub fn assess(survey: Survey, pumps: PumpTable) -> Assessment {
   claim if not can_predict(survey) {
     result.lowest_level_m is none
       and result.findings.any(each => each is :runs_dry(_)) == is_shown_dry(survey)
+  }
+
+  claim if can_predict(survey) {
+    result.lowest_level_m is some(level)
+      and level == predicted_level(survey, survey.village.needed_rate())
+      and forecast.allows_for(level, survey.test, survey.dry_season, survey.village.needed_rate())
   }
 
   outlook = village_outlook(survey)
@@ -288,6 +337,9 @@ pub fn assess(survey: Survey, pumps: PumpTable) -> Assessment {
         }
       }
     }
+
+    invariant (not installations.is_empty() or rejections.any(each => each.can_be_retested()))
+      == pumps[..at].any(done => may_suit(survey, done))
 
     match fit(survey, design, outlook) {
       :suits(planned) => installations.push(planned)

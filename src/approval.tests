@@ -120,6 +120,21 @@ test "acid water can be drunk, but only through a pump that withstands it" {
   expect assessment.advice == [:failed(acid.water.limits[2], 5.9)]
 }
 
+test "salt rules a pump out for good, but one pump that may yet suit is worth a retest" {
+  salty = Survey {
+    ..samples.survey(),
+    water: water_with([("e_coli", 0), ("fluoride", 1), ("ph", 7), ("chloride_mg_l", 201)]),
+  }
+
+  assessment = assess(salty, [samples.pump()])
+  expect assessment.verdict == :unsuitable
+  expect objections(assessment) == [:corrodes(:too_salty(201, 200))]
+
+  fast = Pump { ..samples.pump(), name: "Fast", flow_l_min: 30, max_chloride_mg_l: none }
+  expect assess(salty, [samples.pump(), fast]).verdict == :retest
+  expect assess(salty, [fast, samples.pump()]).verdict == :retest
+}
+
 test "a missing corrosion result means a retest" {
   assessment =
     assess_with(survey => survey.water = water_with([("e_coli", 0), ("fluoride", 1), ("ph", 7)]))
@@ -144,6 +159,7 @@ table Mishap         | is_final: Bool | spoils_test: Bool | needs_test: Bool {
   fluoride           | true           | false             | false
   no_chloride_result | false          | false             | false
   acid               | true           | false             | false
+  salt               | true           | false             | false
   short_reach        | true           | false             | true
   weak_pump          | true           | false             | false
 }
@@ -163,6 +179,7 @@ test "every mix of mishaps gets the verdict of the worst one that can be seen" {
       :fluoride => survey.water.results[1].value = 9
       :no_chloride_result => survey.water.results.truncate(3)
       :acid => survey.water.results[2].value = 5
+      :salt => survey.water.results.push(water.Result { test: "chloride_mg_l", value: 201 })
       :short_reach => design.max_depth_m = 15
       :weak_pump => design.flow_l_min = 5
     }

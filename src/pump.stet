@@ -88,8 +88,19 @@ pub spec fn withstands(pump: Pump, sample: Water) -> Bool {
   ph_is_safe and chloride_is_safe
 }
 
+// Some result is beyond one of the pump's corrosion limits.
+pub spec fn is_attacked(pump: Pump, sample: Water) -> Bool {
+  any each in sample.results {
+    (each.test == "ph" and pump.min_ph is some(least) and each.value < least)
+      or (each.test == "chloride_mg_l"
+        and pump.max_chloride_mg_l is some(most)
+        and each.value > most)
+  }
+}
+
 pub fn Pump.corrosion(self, sample: Water) -> List<Corrosion> {
   claim result.is_empty() == withstands(self, sample)
+  claim result.any(risk => risk is not :untested(_)) == is_attacked(self, sample)
 
   var risks = List<Corrosion>()
   if @min_ph is some(least) {

@@ -59,6 +59,7 @@ pub fn Water.values(self, test: Str) -> List<Value> {
 fn Water.concern(self, limit: Limit) -> Concern? {
   claim (result is none) == passes(self, limit)
   claim if result is some(concern) { concern.limit() == limit }
+  claim (result is some(:failed(_, _))) == has_failed(self, limit)
 
   values = @values(limit.test)
   if values.is_empty() { return :missing(limit) }
@@ -73,6 +74,20 @@ spec fn passes(water: Water, limit: Limit) -> Bool {
   }
 }
 
+spec fn has_failed(water: Water, limit: Limit) -> Bool {
+  any each in water.results {
+    each.test == limit.test
+      and (each.value < (limit.min else each.value) or each.value > (limit.max else each.value))
+  }
+}
+
+// A required test has failed in a way that no treatment puts right.
+pub spec fn is_incurable(water: Water) -> Bool {
+  any limit in water.limits {
+    limit.is_required and not limit.is_curable and has_failed(water, limit)
+  }
+}
+
 // Every required test was done, and all of its results are within its limit.
 pub spec fn is_drinkable(water: Water) -> Bool {
   every limit in water.limits {
@@ -83,6 +98,7 @@ pub spec fn is_drinkable(water: Water) -> Bool {
 // The required tests that are missing or failed.
 pub fn Water.concerns(self) -> List<Concern> {
   claim result.is_empty() == is_drinkable(self)
+  claim result.any(each => each is :failed(limit, _) and not limit.is_curable) == is_incurable(self)
 
   @limits.filter(limit => limit.is_required).filter_map(limit => @concern(limit))
 }
