@@ -287,6 +287,10 @@ spec fn is_shown_dry(survey: Survey) -> Bool {
 }
 
 pub fn assess(survey: Survey, pumps: PumpTable) -> Assessment {
+  // Every survey gets an answer, unless the forecast's floats fail their own check.
+  claim terminates
+  claim never panics except [forecast.further_drawdown]
+
   claim if result.verdict is :approve(approved) {
     is_sound(survey) and approved.size > 0 and every planned in approved {
       pumps.has(planned.pump)

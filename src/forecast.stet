@@ -10,6 +10,10 @@ import ./village { Village }
 
 const minutes_a_day = 1440.0
 
+// The ranges of the readings allow a slope of under 5e11 m, and under 9 cycles. No real borehole
+// comes near this, which only shows that the sums can't overflow.
+const max_further_drawdown: Metres = 5_000_000_000_000
+
 pub type Days = Int where 1 <= it <= 3650
 
 pub data DrySeason {
@@ -74,11 +78,14 @@ fn log_cycles(test_minutes: F64, run_minutes: F64, days: Days) -> F64 {
 fn further_drawdown(test: PumpingTest, run_minutes: F64, days: Days) -> Metres {
   proved require test.duration() > 0
 
-  claim result >= 0
+  claim 0 <= result <= max_further_drawdown
 
   metres = slope(test) * log_cycles(F64(test.duration()), run_minutes, days)
-  if Metres.from_float(metres, :up) is some(rounded) and rounded >= 0 { return rounded }
-  panic("neither factor is negative, and the ranges of the readings keep both finite")
+  if Metres.from_float(metres, :up) is some(rounded) and 0 <= rounded <= max_further_drawdown {
+    return rounded
+  }
+
+  panic("neither factor is negative, and the ranges of the readings limit both")
 }
 
 // Whether a level allows for the whole seasonal drop, and on top of that for each drawdown that the

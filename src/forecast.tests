@@ -82,6 +82,18 @@ test "the most extreme readings give a level, and don't overflow" {
   expect lowest_level(extreme, DrySeason { days: 3650, drop_m: 2000 }, village, 10_000) > 4000
 }
 
+test "the steepest slope and the most cycles that the ranges allow still give a level" {
+  briefest = PumpingTest {
+    rest_level_m: 0,
+    rates_l_min: [10],
+    pumping: readings([(0.01, 2000)]),
+    recovery: readings([(1_000_000, 2000)]),
+  }
+
+  level = lowest_level(briefest, DrySeason { days: 3650, drop_m: 0 }, village_using(14_400), 10)
+  expect 4.0e12 < F64(level) < 4.1e12
+}
+
 // The drawdown in an ideal aquifer, by Theis's exact solution, which the forecast approximates.
 // Transmissivity is in square metres a day.
 fn theis(transmissivity: F64, litres_a_minute: F64, minutes: F64) -> F64 {

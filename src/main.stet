@@ -1,6 +1,9 @@
 // borehole SURVEY PUMPS
 //
 // Reads a survey and a pump table, and prints the verdict.
+
+must only panic explicitly
+
 import cli
 import csv
 import io
@@ -39,6 +42,16 @@ fn read_pumps(file: cli.File) -> PumpTable {
 }
 
 fn main() -> u8 {
+  // A script can go by the exit code: 0 means that the files were approved, and 1 that they
+  // weren't.
+  claim if result <= 1 {
+    any approval.assess(survey, pumps) returned assessment {
+      read_survey returned survey
+        and read_pumps returned pumps
+        and (result == 0) == (assessment.verdict is :approve(_))
+    }
+  }
+
   options = cli.read<Options>("borehole") catch e { return cli.report(e) }
   (survey, pumps) = (read_survey(options.survey), read_pumps(options.pumps)) catch e {
     return io.report(2, "borehole: {system.unquoted_line(e.message)}")
