@@ -97,6 +97,10 @@ fn borehole_findings(survey: Survey, outlook: Outlook) -> List<Finding> {
   proved require is_village_outlook(survey, outlook)
 
   claim result.is_empty() == is_sound(survey)
+  claim if result.has(:poor_recovery) {
+    pumping_test.is_seen_not_back(survey.test, survey.criteria)
+  }
+
   claim result.all(each => each.can_be_retested()) == not is_ruled_out(survey)
   claim if is_shown_dry(survey) { result.any(each => each is :runs_dry(_)) }
   claim if outlook is :unknown { not result.any(each => each is :runs_dry(_)) }
@@ -167,6 +171,10 @@ fn fit(survey: Survey, pump: Pump, outlook: Outlook) -> Fit {
 
   claim (result is :rejected(rejection) and not rejection.can_be_retested())
     == not may_suit(survey, pump)
+
+  claim if result is :rejected(rejection) {
+    rejection.pump == pump and rejection.objections.size > 0
+  }
 
   corrosion = pump.corrosion(survey.water).map(risk => Objection.corrodes(risk))
   planned = install(survey, pump, outlook) catch objection {
@@ -327,6 +335,22 @@ pub fn assess(survey: Survey, pumps: PumpTable) -> Assessment {
     result.lowest_level_m is some(level)
       and level == predicted_level(survey, survey.village.needed_rate())
       and forecast.allows_for(level, survey.test, survey.dry_season, survey.village.needed_rate())
+  }
+
+  // Nobody is told that the water recovers poorly unless a reading shows it.
+  claim if result.findings.has(:poor_recovery) {
+    pumping_test.is_seen_not_back(survey.test, survey.criteria)
+  }
+
+  // Nothing is turned down without a reason, and no pump goes missing.
+  claim every rejection in result.rejections {
+    pumps.has(rejection.pump) and rejection.objections.size > 0
+  }
+
+  claim if result.verdict is :approve(approved) {
+    result.findings.is_empty() and approved.size + result.rejections.size == pumps.size
+  } else {
+    result.findings.size > 0 or result.rejections.size == pumps.size
   }
 
   outlook = village_outlook(survey)

@@ -148,6 +148,55 @@ test "no retest is asked for if no pump could serve the village anyway" {
   expect objections(assessment) == [:too_slow]
 }
 
+test "the village and a pump may be exactly as fast as the test, but not as its fastest rate" {
+  gentle = Pump { ..samples.pump(), flow_l_min: 10 }
+  var survey = samples.survey()
+  survey.test.rates_l_min = [10.5, 10]
+  expect assess(survey, [gentle]).verdict is :approve(_)
+  expect objections(assess(survey, [Pump { ..gentle, flow_l_min: 10.01 }])) == [:faster_than_test]
+
+  survey.test.rates_l_min = [10.5, 9.99]
+  expect assess(survey, [gentle]).findings == [:tested_too_slowly]
+}
+
+test "a forecast may reach the main inflow, and go no lower" {
+  // At the village's rate, the drawdown is 3.202 m.
+  gentle = Pump { ..samples.pump(), flow_l_min: 10, max_effort_n: 400 }
+  var survey = samples.survey()
+  survey.dry_season.drop_m = 19.798
+  expect assess(survey, [gentle]).verdict is :approve([Installation { lowest_level_m: 35, .. }])
+
+  survey.dry_season.drop_m = 19.799
+  assessment = assess(survey, [gentle])
+  expect assessment.findings == [:runs_dry(35.001)]
+  expect objections(assessment) == [:draws_below_inflow(35.001)]
+}
+
+test "a rejected pump is given its first obstacle, and then each risk of corrosion" {
+  hopeless = Pump {
+    ..samples.pump(),
+    max_depth_m: 15,
+    width_mm: 110,
+    max_effort_n: 1,
+    min_ph: 7,
+    max_chloride_mg_l: 25,
+  }
+
+  risks: List<Objection> = [:corrodes(:too_acid(6.8, 7)), :corrodes(:too_salty(40, 25))]
+  cases: List<(Pump, Objection)> = [
+    (Pump { ..hopeless, flow_l_min: 5, pipe_m: 50 }, :too_slow),
+    (Pump { ..hopeless, flow_l_min: 30, pipe_m: 50 }, :faster_than_test),
+    (Pump { ..hopeless, pipe_m: 50 }, :cannot_install(:no_room(20.668))),
+    (hopeless, :cannot_install(:out_of_reach(24.5, 15))),
+    (Pump { ..hopeless, max_depth_m: 45 }, :cannot_install(:too_wide(24.5))),
+    (Pump { ..hopeless, max_depth_m: 45, width_mm: 75 }, :cannot_install(:too_heavy(169, 1))),
+  ]
+
+  for (design, first) in cases {
+    expect objections(assess(samples.survey(), [design])) == [first] + risks
+  }
+}
+
 // Each mishap alone leads to its verdict. One that spoils the test hides those that only it shows.
 table Mishap         | is_final: Bool | spoils_test: Bool | needs_test: Bool {
   short_test         | false          | true              | false
