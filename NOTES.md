@@ -52,8 +52,8 @@ them before the verdicts are relied on.
   and fell again by then hasn't recovered.
 - The borehole is credited with the slowest rate that was measured, except in the sum for a dry
   borehole.
-- Where a water test was repeated, the worst result counts. After a treatment, supply only the new
-  results.
+- Where a water test was repeated, the worst result counts, though the report quotes the first one
+  that failed. After a treatment, supply only the new results.
 - A value that equals a limit passes, but a pump must be narrower than the casing.
 - A pump with a corrosion limit isn't accepted without the result for it.
 - A cylinder may hang in open rock, or in plain casing below a screen.

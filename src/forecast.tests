@@ -65,6 +65,17 @@ test "a recovery reading at minute 0 shows no trend, whether or not another foll
   expect 16 <= lowest_level(sheet, one_day, village_using(14_400), 20) <= 16.001
 }
 
+test "a recovery reading counts however soon after minute 0 it is" {
+  // 5 m are left over 4.5563 cycles, which is 0.3303 m for a doubling.
+  flat = PumpingTest {
+    ..steep_test(),
+    pumping: readings([(180, 15), (360, 15)]),
+    recovery: readings([(0.01, 15)]),
+  }
+
+  expect lowest_level(flat, one_day, village_using(14_400), 20) == 15.331
+}
+
 test "a level that rose during the test isn't expected to go on rising" {
   rising = PumpingTest { ..steep_test(), pumping: readings([(180, 15), (360, 14)]) }
   expect lowest_level(rising, samples.dry_season(), village_using(14_400), 20) == 15 + 4

@@ -195,6 +195,7 @@ table TableSlip | from: Str       | to: Str               | message: Str {
   no_lever      | "0.6,4,80"      | "0.6,0,80"            | "lever_ratio: must be 0.01 to 100, on line 2"
   free_work     | "0.6,4,80"      | "0.6,4,101"           | "efficiency_percent: must be 1 to 100, on line 2"
   buoyant_rods  | "0.6,4,80"      | "-0.6,4,80"           | "rod_kg_per_m: must be 0 to 100, on line 2"
+  no_effort     | "80,250"        | "80,0"                | "max_effort_n: must be 1 to 100000, on line 2"
   no_name       | "Direct action" | " "                   | "name: can't be blank, on line 5"
   same_name     | "Direct action" | "Lever with PVC pipe" | "needs at least one pump, and a different name for each"
 }

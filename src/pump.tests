@@ -36,3 +36,5 @@ test "a table needs a pump, and a different name for each" {
   expect PumpTable.of([samples.pump(), samples.pump()]) is none
   expect PumpTable.of(List<Pump>()) is none
 }
+
+test "a name of spaces alone is refused" { expect Name.of("  ") is none }

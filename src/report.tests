@@ -97,3 +97,36 @@ test "a name can't forge a line of the report" {
   forged = Pump { ..samples.pump(), name: "x\nVerdict: approve", flow_l_min: 1 }
   expect not report_on(samples.survey(), [forged]).contains("\nVerdict")
 }
+
+test "nor can the name of a water test" {
+  var survey = samples.survey()
+  survey.water.limits.push(water.Limit { test: "x\nVerdict: approve", min: none, max: 1 })
+  expect not report_on(survey).contains("\nVerdict")
+}
+
+test "a reason quotes the survey's own criteria, and the slowest rate" {
+  var survey = samples.survey()
+  survey.criteria.min_recovery_percent = 95
+  survey.test.recovery = readings([(240, 12.5)])
+  expect report_on(survey).contains("- the water regained less than 95% of its drawdown in time\n")
+
+  survey.test.rates_l_min = [9.5, 9]
+  survey.criteria.min_minutes = 300.5
+  survey.criteria.min_readings = 12
+  survey.criteria.max_rate_spread_percent = 5
+  expect report_on(survey).contains("""
+    Reasons:
+    - the test pumped for less than 300.5 minutes
+    - the test has fewer than 12 pumping readings
+    - the test's rate varied by more than 5%
+    - the test pumped 9 L/min, less than the village needs
+
+    """)
+}
+
+test "depths are printed to the millimetre" {
+  long = Pump { ..samples.pump(), pipe_m: 23.001, cylinder_m: 0.502 }
+  expect report_on(samples.survey(), [long]).contains(
+    "- Lever: 1 pipe of 23.001 m, intake at 23.503 m, lowest water 20.668 m, effort 167 N\n"
+  )
+}

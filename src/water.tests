@@ -45,6 +45,24 @@ test "a misspelled or impossible result is refused" {
   iron = `{"test":"iron","max":1}`
   expect refusal(iron, `{"test":"ph","value":6.5},{"test":"chloride_mg_l","value":9}`) == ""
   expect refusal(iron, `{"test":"Iron","value":5}`).contains("same name as a limit")
+  expect refusal(iron, `{"test":"chloride","value":5}`).contains("same name as a limit")
   expect refusal(iron, `{"test":"iron","value":-1}`).contains("results[0].value")
   expect refusal(iron, `{"test":"ph","value":65}`).contains("at most 14")
+}
+
+test "a limit may have just a min, or a min that equals its max, and a pH may be 14" {
+  expect refusal(`{"test":"chlorine","min":0.2}`, "") == ""
+  expect refusal(`{"test":"chlorine","min":1,"max":1}`, `{"test":"ph","value":14}`) == ""
+  expect refusal(`{"test":"iron","max":1}`, `{"test":"ph","value":14.000001}`)
+    .contains("at most 14")
+}
+
+test "a limit is required and can't be cured, unless it says otherwise" {
+  expect json.decode_strict<Water>(`{"limits":[{"test":"iron","max":1}],"results":[]}`).limits
+    == [Limit { test: "iron", min: none, max: 1, is_required: true, is_curable: false }]
+}
+
+test "of several results that fail, the first is the one that is quoted" {
+  water = water_with([("e_coli", 0), ("fluoride", 1), ("fluoride", 2), ("fluoride", 3)])
+  expect water.concerns() == [:failed(water.limits[1], 2)]
 }
