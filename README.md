@@ -95,19 +95,44 @@ Proved, for each call of `approval.assess` that returns:
   and the pump is narrower than all the casing above it.
 - Nothing is approved with a failed or missing required water test.
 - Nothing is approved on a test that was too short, sparse, unsteady or slow, or showed no drawdown.
-- An approval's lowest level is at least the rest level, the whole seasonal drop, and the test's
-  deepest drawdown scaled to the pump's rate.
-- An approved pump is fast enough for the village, and within its reach and corrosion limits. Its
-  calculated effort is within its limit.
+- Nothing is approved unless the last reading within the pumping's length of time had regained the
+  survey's share of the drawdown. Poor recovery is only reported if a reading at or after that time
+  shows it.
+- The level that is predicted for the village, or for an approved pump, is at least the rest level,
+  the whole seasonal drop, and the test's deepest drawdown scaled to that rate. For an approval,
+  neither is below the main inflow.
+- An approved pump is fast enough for the village, no faster than the test, and within its reach,
+  effort and corrosion limits. Its stated effort is the least whole number of newtons that bears the
+  rods and the water, through the lever and less friction.
 - A borehole that meets every rule is approved if a pump suits it, with each pump that does, on the
   fewest pipes.
+- The verdict is `unsuitable` exactly when the borehole is ruled out, or every pump is. A borehole is
+  ruled out by running dry, by poor recovery in an adequate test, or by a failed required water test
+  that isn't curable. A pump is ruled out by being too slow, by a result beyond its corrosion limits,
+  or by a forecast that leaves it no place to work. One that is faster than the test has no forecast.
+  Whatever is neither approved nor ruled out gets `retest`.
 - A borehole whose readings show, by the sum above, that it runs dry is always `unsuitable`. A flawed
   or slow test gives no predicted level, and has running dry among the borehole's reasons only when
-  that sum shows it.
+  that sum shows it. Where there is a forecast, the sum changes no verdict.
+- Each rejected pump has a reason, and so does each verdict other than `approve`.
+
+Also proved:
+- `assess` always ends, and can only panic at the check on the forecast that is named below.
+- Apart from `--help`, the command exits with 0 only if the files that it read were approved, and
+  with 1 only if they got another verdict.
 
 Only tested:
-- The drawdown that the season adds to the test's. It is compared with Theis's exact solution for an
-  ideal aquifer, and not with any real borehole. That it isn't negative is checked on every call.
-- The formula for effort, and judging whether the water recovered.
-- The rest of the choice between `retest` and `unsuitable`, and the other reasons that are given.
-- Reading the files and wording the report. Ranges and the order of readings are checked on reading.
+- **The drawdown that the season adds to the test's, and so the predicted level itself.** The proofs
+  take that level as it comes, and would hold if the season added no drawdown. It is compared with a
+  plain version on generated readings, and with Theis's exact solution for an ideal aquifer, but not
+  with any real borehole. A longer season, more people or a worse recovery is tested never to give a
+  shallower level.
+- The constants and units in the formula for effort, which are compared with the formula in SI units.
+- The rest of the reasons that are given, their order and figures, and the advice.
+- The defaults, reading the files, the other exit codes, and wording the report.
+
+Checked at run time:
+- Ranges, the order of readings, that no level is below the bottom, and a survey's other conditions
+  are checked as it is read or built. The proofs rely on them.
+- Each forecast checks that the season's added drawdown is not negative, and is small enough to add
+  up. It panics otherwise, which the ranges should make impossible.

@@ -43,7 +43,7 @@ fn read_pumps(file: cli.File) -> PumpTable {
 
 fn main() -> u8 {
   // A script can go by the exit code: 0 means that the files were approved, and 1 that they
-  // weren't.
+  // weren't. `--help` ends the program inside `cli.read`, so it is outside this claim.
   claim if result <= 1 {
     any approval.assess(survey, pumps) returned assessment {
       read_survey returned survey
