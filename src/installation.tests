@@ -1,3 +1,4 @@
+import ./borehole { Section }
 import ./samples
 
 // Plans in the sample borehole, which is screened from 33 m to 42 m, and ends at 48 m.
@@ -21,6 +22,22 @@ test "even a long cylinder in shallow water hangs from a pipe" {
 test "a cylinder that would be beside a screen goes below it" {
   expect plan_at(28.5).intake_m == 30.5
   expect plan_at(28.501).intake_m == 42.5
+}
+
+test "the joint between two lengths of screen is no place for an intake" {
+  hole = Borehole {
+    casing: [
+      Section { from_m: 0, to_m: 21, lining: :plain, inner_diameter_mm: 103 },
+      Section { from_m: 21, to_m: 24, lining: :screen, inner_diameter_mm: 103 },
+      Section { from_m: 24, to_m: 30, lining: :screen, inner_diameter_mm: 103 },
+      Section { from_m: 30, to_m: 36, lining: :plain, inner_diameter_mm: 103 },
+    ],
+    main_inflow_m: 25,
+  }
+
+  // This pump draws at the very end of its last pipe.
+  pump = Pump { ..samples.pump(), cylinder_m: 0 }
+  expect plan(pump, 20, hole, samples.clearances()).intake_m == 30
 }
 
 test "the intake may come down to the clearance above the bottom, and no further" {
