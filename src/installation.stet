@@ -31,6 +31,19 @@ pub type Obstacle =
   | out_of_reach(intake: Depth, max: Depth)
   | too_heavy(effort: Int, max: Int)
 
+// There is screen both just above and just below this depth, whichever sections it is listed in.
+spec fn is_inside_screen(hole: Borehole, depth: Int) -> Bool {
+  screen_above = any section in hole.casing {
+    section.lining == :screen and section.from_m.units < depth <= section.to_m.units
+  }
+
+  screen_below = any section in hole.casing {
+    section.lining == :screen and section.from_m.units <= depth < section.to_m.units
+  }
+
+  screen_above and screen_below
+}
+
 // With this many pipes, the intake is under the water by the margin and clear of the bottom, and no
 // part of the cylinder is beside a screen.
 pub spec fn has_room(
@@ -45,6 +58,7 @@ pub spec fn has_room(
   pipes >= 1
     and intake >= level.units + gaps.below_water_m.units
     and intake + gaps.above_bottom_m.units <= hole.casing[hole.casing.size - 1].to_m.units
+    and not is_inside_screen(hole, intake)
     and every section in hole.casing {
       section.lining != :screen
         or intake <= section.from_m.units

@@ -1,4 +1,4 @@
-import ./borehole { Section }
+import ./borehole { Lining, Section }
 import ./samples
 
 // Plans in the sample borehole, which is screened from 33 m to 42 m, and ends at 48 m.
@@ -57,4 +57,50 @@ test "reach and effort may be at their limits, and no more" {
   expect plan_at(20, at_limits).effort_n == 165
   expect plan_at(20, Pump { ..at_limits, max_depth_m: 24.499 }) fails :out_of_reach(24.5, 24.499)
   expect plan_at(20, Pump { ..at_limits, max_effort_n: 164 }) fails :too_heavy(165, 164)
+}
+
+// Lengths are in half metres, so that a pipe often ends just where a section does.
+type Length = Int where 1 <= it <= 12
+type Cylinder = Int where 0 <= it <= 2
+type Level = Int where 0 <= it <= 40
+
+fn half_metres(count: Int) -> Depth { Depth.units(500 * count) }
+
+// A hole with these sections, from the top, and then some open rock.
+fn hole_of(sections: [(Length, Lining, Bool)]) -> Borehole {
+  var casing = List<Section>(), top = 0
+  for (length, lining, is_narrow) in sections + [(12, :open, false)] {
+    casing.push(Section {
+      from_m: half_metres(top),
+      to_m: half_metres(top + length),
+      lining,
+      inner_diameter_mm: if is_narrow { 70 } else { 103 },
+    })
+
+    top += length
+  }
+
+  Borehole { casing, main_inflow_m: 0 }
+}
+
+type Outcome = planned(Installation) | blocked(Obstacle)
+
+fn outcome(pump: Pump, level: Depth, hole: Borehole) -> Outcome {
+  :planned(plan(pump, level, hole, samples.clearances()) catch e { return :blocked(e) })
+}
+
+test "listing the same casing in shorter sections changes nothing" (
+  drawn: List<(Length, Lining, Bool)>,
+  pipe: Length,
+  cylinder: Cylinder,
+  level: Level,
+) {
+  sections = drawn.first_items(20)
+  pieces = sections.flat_map(((length, lining, is_narrow)) => {
+    List<(Length, Lining, Bool)>.filled(length, (1, lining, is_narrow))
+  })
+
+  pump = Pump { ..strong_pump(), pipe_m: half_metres(pipe), cylinder_m: half_metres(cylinder) }
+  expect outcome(pump, half_metres(level), hole_of(pieces))
+    == outcome(pump, half_metres(level), hole_of(sections))
 }
