@@ -26,15 +26,23 @@ pub Borehole is Json
 
 pub fn Borehole.depth(self) -> Depth { @casing[@casing.size - 1].to_m }
 
-// A cylinder beside a screen would draw sand in. One that only touches a screen's end is clear.
+// A cylinder beside a screen would draw sand in. One that only touches a screen's end is clear,
+// unless more screen carries on from there.
 pub fn Borehole.has_screen_between(self, top: Depth, bottom: Depth) -> Bool {
-  claim result == any section in @casing {
-    section.lining == :screen and section.from_m < bottom and top < section.to_m
-  }
+  claim result
+    == (@has_screen_joint_at(bottom) or any section in @casing {
+      section.lining == :screen and section.from_m < bottom and top < section.to_m
+    })
 
-  @casing.any(section => {
+  @has_screen_joint_at(bottom) or @casing.any(section => {
     section.lining == :screen and section.from_m < bottom and top < section.to_m
   })
+}
+
+// A cylinder of no length overlaps neither of the two screens that meet at such a joint.
+fn Borehole.has_screen_joint_at(self, depth: Depth) -> Bool {
+  @casing.any(section => section.lining == :screen and section.to_m == depth)
+    and @casing.any(section => section.lining == :screen and section.from_m == depth)
 }
 
 // Whether something of this width can be lowered from the top to this depth.
