@@ -38,3 +38,13 @@ test "a table needs a pump, and a different name for each" {
 }
 
 test "a name of spaces alone is refused" { expect Name.of("  ") is none }
+
+// A spreadsheet keeps the no-break spaces of text that was pasted from a maker's catalogue.
+test "names that differ only in spaces, case or how an accent was typed are the same name" {
+  name: Name =
+    each("Volanté II\u{a0}", "Volanté\u{a0}II", " Volanté  II", "VOLANTÉ ii", "Volante\u{301} II")
+
+  first = Pump { ..samples.pump(), name: "Volanté II" }
+  expect PumpTable.of([first, Pump { ..first, name }]) is none
+  expect PumpTable.of([Pump { ..first, name: "Volanté III" }, Pump { ..first, name }]) is not none
+}
