@@ -62,7 +62,8 @@ them before the verdicts are relied on.
 - A survey is refused, with no verdict, if it has an unknown field, a margin of 0, a level below the
   bottom, no screen or open section at or below its main inflow, no required water test, or a result
   whose name matches no limit (apart from `ph` and `chloride_mg_l`).
-- A pump table is refused if it is empty or repeats a name. Its extra columns are ignored.
+- A pump table is refused if it is empty, or repeats a column's heading or a pump's name. Names that
+  differ only in case or spacing are the same name. Its extra columns are ignored.
 - Numbers are refused, and never rounded, if they are too fine or far beyond any hand pump: depths
   go by millimetres to 2,000 m, a pipe is 0.1 to 100 m, and a dry season is at most 3,650 days. The
   message gives the range.

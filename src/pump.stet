@@ -1,5 +1,6 @@
 // A hand pump's design: how deep its pipes take it, how hard it is to work, and what corrodes it.
 import csv
+import unicode
 import ./units { Depth, Diameter, Hundredths, Metres, Rate }
 import ./water { Value, Water }
 
@@ -34,7 +35,10 @@ pub Pump is csv.Csv
 
 // If two designs shared a name, the one that was rejected could be bought in place of the other.
 pub type PumpTable = List<Pump>
-  where it.size > 0 and Set.of(it.map(pump => pump.name)).size == it.size
+  where it.size > 0 and Set.of(it.map(pump => name_key(pump.name))).size == it.size
+
+// A reader wouldn't tell two designs apart by their names' case or spacing.
+fn name_key(name: Str) -> Text { unicode.words(unicode.name_key(name)).join(" ") }
 
 pub fn Pump.intake_depth(self, pipes: Int) -> Metres { @pipe_m * pipes + @cylinder_m }
 
