@@ -1,4 +1,4 @@
-import ./samples { readings }
+import ./samples { logged, readings }
 
 fn with_rates(take rates_l_min: Rates) -> PumpingTest {
   PumpingTest { ..samples.pumping_test(), rates_l_min }
@@ -106,4 +106,16 @@ test "the criteria that a survey leaves out are those in README.md" {
     max_rate_spread_percent: 10,
     min_recovery_percent: 80,
   }
+}
+
+// Each late reading has to be looked at. If that meant going through the pumping readings again,
+// this would run out of time.
+test "a logger's readings are judged quickly, even if it missed the first days of recovery" {
+  sample = PumpingTest {
+    ..samples.pumping_test(),
+    pumping: logged(0, 17),
+    recovery: logged(4320, 12),
+  }
+
+  expect sample.flaws(Criteria {}) == [:unclear_recovery]
 }

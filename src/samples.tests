@@ -24,6 +24,11 @@ pub fn readings(pairs: [(Minutes, Depth)]) -> List<Reading> {
   pairs.map(((minute, level_m)) => Reading { minute, level_m })
 }
 
+// A reading every 0.02 minutes for three days, all at one level.
+pub fn logged(after: Minutes, level_m: Depth) -> List<Reading> {
+  List.filled_by(216_000, at => Reading { minute: after + Minutes.units(2 * (at + 1)), level_m })
+}
+
 // The level falls by 0.3 m each time the minutes double, to 5 m below rest.
 pub fn pumping_test() -> PumpingTest {
   PumpingTest {
