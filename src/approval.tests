@@ -1,5 +1,5 @@
 import ./pumping_test { Rates, Reading }
-import ./samples { readings, water_with }
+import ./samples { logged, readings, water_with }
 import ./units { Depth, Minutes }
 import ./village { Village }
 
@@ -302,5 +302,25 @@ test "however odd its readings, a flawed test is repeated unless they add up to 
     expect objections(assessment) == [:draws_below_inflow(none)]
   } else {
     expect assessment.verdict == :retest and objections(assessment) == [:no_forecast]
+  }
+}
+
+// Tests aren't optimized, so any pass over the readings that is repeated for each reading runs out
+// of time here, even one that a build would hide.
+test "days of logger readings get their verdict, whatever they show" {
+  drawdown: Level = each(0, 5)
+  is_back = each(true, false)
+  is_watched = each(true, false)
+  assessment = assess_with(survey => {
+    survey.test.pumping = logged(0, 12 + drawdown)
+    survey.test.recovery = logged(if is_watched { 0 } else { 4320 }, if is_back { 12 } else { 16 })
+  })
+
+  if drawdown == 0 or (is_back and not is_watched) {
+    expect assessment.verdict == :retest
+  } else if is_back {
+    expect assessment.verdict is :approve(_)
+  } else {
+    expect assessment.verdict == :unsuitable
   }
 }
