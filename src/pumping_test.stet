@@ -138,8 +138,11 @@ pub fn PumpingTest.has_recovered(self, criteria: Criteria) -> Bool {
 fn PumpingTest.has_clear_recovery(self, criteria: Criteria) -> Bool {
   claim result == (is_back_in_time(self, criteria) or is_seen_not_back(self, criteria))
 
-  @has_recovered(criteria)
-    or @recovery.any(reading => reading.minute >= @duration() and not @is_back(reading, criteria))
+  if @has_recovered(criteria) { return true }
+
+  // Only the deepest is judged, since `is_back` goes through all of the pumping readings.
+  afterwards = @recovery.filter(reading => reading.minute >= @duration())
+  afterwards.max_by(reading => reading.level_m) is some(deepest) and not @is_back(deepest, criteria)
 }
 
 // The rules for an adequate test, stated on the readings themselves.
