@@ -1,0 +1,30 @@
+#!/bin/sh
+# Adds the library to a new project, as a user would, and calls it from there.
+set -eu
+library=$(cd "$(dirname "$0")/.." && pwd)
+folder=$(mktemp -d)
+trap 'rm -rf "$folder"' EXIT
+
+stet new "$folder/orders" tool empty > /dev/null
+cd "$folder/orders"
+stet add "$library" charity/borehole
+cp "$library/examples/survey.json" "$library/examples/pumps.csv" src/
+
+cat > src/main.stet <<'STET'
+import csv
+import json
+import charity/borehole { Pump, PumpTable, Survey }
+
+const survey_json: Str = embed "survey.json"
+const pumps_csv: Str = embed "pumps.csv"
+
+fn main() {
+  survey = json.decode_strict<Survey>(survey_json)
+  pumps = PumpTable.of(csv.decode<Pump>(pumps_csv, ',')) else panic("the example is valid")
+  :approve(installations) = borehole.assess(survey, pumps).verdict else return
+  for planned in installations { Console.print("{planned.pump.name}: {planned.pipes}") }
+}
+STET
+
+stet run > out
+printf '%s\n' 'Lever with PVC pipe: 8' 'Deep lever with stainless pipe: 8' | diff - out
