@@ -28,16 +28,15 @@ It exits with 0 for `approve`, 1 for `retest` or `unsuitable`, 2 for input that 
 if the report couldn't be written. **The examples' pumps and water limits are illustrations.** Use
 the makers' figures, and the standard that applies to you.
 
-From Stet, call `approval.assess` with a `Survey` and a `PumpTable`. It uses no files, and returns
-the verdict and each reason as data. In a module in src/:
+To use it from another Stet project, run `stet add THIS_FOLDER charity/borehole` there, and call
+`assess` with a `Survey` and a `PumpTable`. It uses no files, and returns the verdict and each reason
+as data. [borehole.stet](borehole.stet) lists the types.
 
 ```stet
-import ./approval
-import ./pump { PumpTable }
-import ./survey { Survey }
+import charity/borehole { PumpTable, Survey }
 
 pub fn pipes_to_order(survey: Survey, pumps: PumpTable) -> List<Text> {
-  :approve(installations) = approval.assess(survey, pumps).verdict else return []
+  :approve(installations) = borehole.assess(survey, pumps).verdict else return []
   installations.map(planned => "{planned.pump.name}: {planned.pipes}")
 }
 ```
@@ -89,7 +88,7 @@ and not just at it, the verdict is `unsuitable`. So a hole that was emptied at t
 turned down, while one that was emptied by a much faster pump gets a `retest`.
 
 ## What is proved, and what is tested
-Proved, for each call of `approval.assess` that returns:
+Proved, for each call of `assess` that returns:
 - An approved intake is below the predicted lowest level by at least the margin.
 - Its depth is a whole number of pipes plus the cylinder. It is clear of the bottom and the screens,
   and the pump is narrower than all the casing above it.
