@@ -10,13 +10,41 @@ them before the verdicts are relied on.
 3. **Does a failed water test mean `retest` or `unsuitable`?** `unsuitable`, unless its limit is
    marked curable, as one for bacteria might be. A missing one means `retest`.
 4. **Who says which water tests are required, and how far the water falls in the dry season?** The
-   survey does. No limits and no regional figures are built in.
+   survey does. No limits and no regional figures are built in. So water with 5,000 mg/L of chloride
+   is approved, with a pump that withstands it, unless the survey sets a limit. The example doesn't.
 5. **May a pump draw faster than the borehole was tested?** We say no, and ask for a retest, since
    drawdown can grow faster than the rate does.
 6. **What if the faster test that a pump needs can't be done?** A borehole may serve the village's
    rate, and yet be emptied at the rate of the slowest pump in the table. Both tests give `retest`,
    since the sum for a dry borehole goes by the village's rate. A slower pump in the table is the
    way out.
+
+Questions 7 to 9 are cases that can **approve a bad borehole**. Each starts from the example survey.
+
+7. **Should a test that took the water below the main inflow be repeated more slowly?** Today it can
+   be approved, since the listed rates are believed, and one rate alone counts as steady. With
+   `[60]` L/min, the water at 45 m from minute 8 on, and 15 m after 240 minutes of recovery, the
+   verdict is `approve`. Yet that is just how a 3 L/min borehole looks once the test pump has emptied
+   it. We recommend a `retest`, or else asking for a rate from late in the test. Either would change
+   answers that the owner asked to keep.
+8. **Should water that never quite comes back be read as an aquifer that is running out?** Today it
+   only steepens the trend. If the test's 4,800 L lower the aquifer by 0.5 m for good, the verdict is
+   `approve`, at 24.7 m, though at that pace the village would reach the inflow in about a month.
+   Carrying the loss on in a straight line would catch this, but would take any natural fall for it.
+9. **Should impossible recovery readings be refused?** Any level above the rest level counts as
+   recovered, however far above. So a borehole that is `unsuitable` with levels of 16.9, 16.5 and
+   16 m is approved if they are entered as drawdowns, 4.9, 4.5 and 4 m. So is one whose only recovery
+   reading is the rest level, at minute 0. Refusing them needs a tolerance.
+10. **Should small differences in recovery be ignored?** They can make a good borehole `unsuitable`:
+    1 cm left of a 4 cm drawdown is poor recovery, and a natural fall of 0.3 m that is read a week
+    later is taken for a steep trend. A least difference, or a latest reading, would prevent that.
+11. **Should a pump that could never fit still earn a `retest`?** One that has no forecast, since the
+    test was flawed or slower than the pump, isn't checked for room, width, reach or effort. With a
+    test at 17 L/min and a drop of 19 m, a crew is sent back for the sake of "Direct action", which
+    reaches 15 m. Checking it at the rest level plus the drop would make that `unsuitable`. We
+    recommend it, but it would change answers that the owner asked to keep.
+12. **Should the report quote the worst of several failed results?** It quotes the first, so samples
+    of 1 and 5,000 E. coli read as "is 1". The verdict is the same.
 
 ## Rules that must always hold
 1. An approved intake lies below the predicted lowest water level by at least the supplied margin.
@@ -56,7 +84,8 @@ them before the verdicts are relied on.
   that failed. After a treatment, supply only the new results.
 - A value that equals a limit passes, but a pump must be narrower than the casing.
 - A pump with a corrosion limit isn't accepted without the result for it.
-- A cylinder may hang in open rock, or in plain casing below a screen.
+- A cylinder may hang in open rock, or in plain casing below a screen. It may touch a screen's end,
+  but screens that meet count as one.
 - A rejected pump is given the first obstacle that was found, and each of its corrosion risks.
 - Predicted levels round down the hole to the millimetre, and effort rounds up to the newton.
 - A survey is refused, with no verdict, if it has an unknown field, a margin of 0, a level below the

@@ -43,7 +43,9 @@ pub fn pipes_to_order(survey: Survey, pumps: PumpTable) -> List<Text> {
 
 ## What to supply
 **Measure every depth down from where the pump's first pipe will hang.** If the readings were taken
-from the ground, add the height of the pump stand.
+from the ground, add the height of the pump stand. **Give levels, and not drawdowns, and keep
+measuring the rate until the pump stops.** Neither mistake is noticed, and either can get a poor
+borehole approved.
 
 The survey is JSON. Start from [examples/survey.json](examples/survey.json), which has every field.
 
@@ -70,7 +72,7 @@ deepest that the intake may be. Leave a corrosion limit blank if the pump has no
    along the steepest trend in its late pumping or its recovery (the Cooper-Jacob method), and scaled
    to the rate. It is worked out for the village's rate and for each pump's, and must not be below
    the main water strike. It can't foresee a neighbour's pumping, or a boundary that the test never
-   reached.
+   reached, and it is too hopeful about a small, closed aquifer that is being emptied.
 3. **The water** must have a result for each required test, and every such result must pass.
 4. **A pump** must be fast enough for the village, and no faster than the test. It gets the fewest
    whole pipes that put its intake below its lowest level by the margin, clear of the bottom, with
@@ -79,13 +81,15 @@ deepest that the intake may be. Leave a corrosion limit blank if the pump has no
 
 The verdict is `approve` if the first three hold and a pump suits. It is `retest` if all that stands
 in the way is a flawed or slow test, a missing result or a curable failure, and otherwise `unsuitable`.
+A pump's room, width, reach and effort are only checked once there is a good test that is as fast as
+the pump, so a `retest` doesn't promise that any pump will fit.
 
 **A flawed or slow test gives no predicted level, but can still show that the borehole runs dry.**
 Add up the rest level, the whole seasonal drop, and the deepest drawdown during pumping, or 0 if there
 was none. If the fastest measured rate was above the village's, the drawdown is first scaled down by
 the village's rate ÷ the fastest rate. It is never scaled up. If the sum is below the main inflow,
 and not just at it, the verdict is `unsuitable`. So a hole that was emptied at the village's rate is
-turned down, while one that was emptied by a much faster pump gets a `retest`.
+turned down, while one that was emptied by a much faster pump gets a `retest`, if its test was flawed.
 
 ## What is proved, and what is tested
 Proved, for each call of `assess` that returns:
@@ -94,6 +98,7 @@ Proved, for each call of `assess` that returns:
   and the pump is narrower than all the casing above it.
 - Nothing is approved with a failed or missing required water test.
 - Nothing is approved on a test that was too short, sparse, unsteady or slow, or showed no drawdown.
+  Its steadiness and speed are judged by the rates that are listed, even if there is only one.
 - Nothing is approved unless the last reading within the pumping's length of time had regained the
   survey's share of the drawdown. Poor recovery is only reported if a reading at or after that time
   shows it.
