@@ -75,11 +75,15 @@ fn emptied_at(take rates: Rates, drop: Depth = 4) -> Survey {
   survey_with(rates, pumping, [(40, 41), (240, 33)], drop)
 }
 
-// A full test, but at half the village's rate.
-fn pumped_slowly(levels: [Depth]) -> Survey {
+// A test of the full length, with a level for each of the example's times.
+fn pumped(take rates: Rates, levels: [Depth], recovered_to: Depth) -> Survey {
   minutes: List<Minutes> = [1, 2, 4, 8, 15, 30, 60, 120, 180, 240]
-  survey_with([5], List.filled_by(minutes.size, at => (minutes[at], levels[at])), [(240, 12.5)])
+  pumping = List.filled_by(minutes.size, at => (minutes[at], levels[at]))
+  survey_with(rates, pumping, [(240, recovered_to)])
 }
+
+// A full test, but at half the village's rate.
+fn pumped_slowly(levels: [Depth]) -> Survey { pumped([5], levels, recovered_to: 12.5) }
 
 fn emptied_slowly() -> Survey {
   pumped_slowly([20, 23.01, 26.02, 29.03, 31.76, 34.77, 37.78, 40.79, 42.55, 43.8])
@@ -167,6 +171,56 @@ test "running dry comes after the test's reasons, and before the water's" with s
   bacteria =
     "e_coli_per_100_ml is 5, and should be at most 0; treat the borehole and sample it again"
   expect_unsuitable(survey, [too_slow, runs_dry, bacteria])
+}
+
+fn expect_output(survey: Survey, exit_code: u8, stdout: Str, pumps: Str = example_pumps) {
+  with_files(json.encode(survey), pumps, () => {
+    expect run_command("s p") == CommandResult { exit_code, stdout }
+  })
+}
+
+test "a hole that the test pump emptied gets a retest, though its rate looks steady"
+    with scenarios {
+  survey = pumped([60], [18, 24, 34, 45, 45, 45, 45, 45, 45, 45], recovered_to: 15)
+  expect_output(survey, 1, """
+    Verdict: retest
+
+    The village needs 6000 L a day, or 10 L/min.
+    At that rate, the water is predicted to fall to 23.84 m.
+
+    Reasons:
+    - the test drew the water below the main inflow at 35 m
+
+    Pumps not accepted:
+    - Lever with galvanised pipe: would corrode at pH 6.2; it needs at least 6.5
+    - Direct action: needs its intake at 30.4 m, and reaches 15 m
+
+    Advice:
+    - ph is 6.2, and should be at least 6.5 and at most 8.5
+
+    """)
+}
+
+test "a test may take the water down to the main inflow" with scenarios {
+  survey = pumped([60], [18, 24, 34, 35, 35, 35, 35, 35, 35, 35], recovered_to: 11.5)
+  expect_output(survey, 0, """
+    Verdict: approve
+
+    The village needs 6000 L a day, or 10 L/min.
+    At that rate, the water is predicted to fall to 19.834 m.
+
+    Acceptable pumps:
+    - Lever with PVC pipe: 9 pipes of 2.85 m, intake at 26.35 m, lowest water 22.134 m, effort 181 N
+    - Deep lever with stainless pipe: 8 pipes of 3 m, intake at 24.4 m, lowest water 20.6 m, effort 96 N
+
+    Pumps not accepted:
+    - Lever with galvanised pipe: would corrode at pH 6.2; it needs at least 6.5
+    - Direct action: needs its intake at 27.4 m, and reaches 15 m
+
+    Advice:
+    - ph is 6.2, and should be at least 6.5 and at most 8.5
+
+    """)
 }
 
 table SurveySlip | from: Str            | to: Str               | message: Str {
