@@ -307,6 +307,11 @@ pub fn assess(survey: Survey, pumps: PumpTable) -> Assessment {
     }
   }
 
+  // Below the inflow, the test pump may only have been emptying the hole.
+  claim if result.verdict is :approve(_) {
+    every reading in survey.test.pumping { reading.level_m <= survey.borehole.main_inflow_m }
+  }
+
   // No good borehole is turned down, and no pump that suits it is left out or set too deep.
   claim every design in pumps {
     every pipes: Int {
