@@ -19,14 +19,8 @@ them before the verdicts are relied on.
    since the sum for a dry borehole goes by the village's rate. A slower pump in the table is the
    way out.
 
-Questions 7 to 9 are cases that can **approve a bad borehole**. Each starts from the example survey.
+Questions 8 and 9 are cases that can **approve a bad borehole**. Each starts from the example survey.
 
-7. **Should a test that took the water below the main inflow be repeated more slowly?** Today it can
-   be approved, since the listed rates are believed, and one rate alone counts as steady. With
-   `[60]` L/min, the water at 45 m from minute 8 on, and 15 m after 240 minutes of recovery, the
-   verdict is `approve`. Yet that is just how a 3 L/min borehole looks once the test pump has emptied
-   it. We recommend a `retest`, or else asking for a rate from late in the test. Either would change
-   answers that the owner asked to keep.
 8. **Should water that never quite comes back be read as an aquifer that is running out?** Today it
    only steepens the trend. If the test's 4,800 L lower the aquifer by 0.5 m for good, the verdict is
    `approve`, at 24.7 m, though at that pace the village would reach the inflow in about a month.
@@ -60,6 +54,7 @@ Questions 7 to 9 are cases that can **approve a bad borehole**. Each starts from
    runs dry.
 9. A test that is slower than the village needs never leads to approval.
 10. That sum never changes the answer to an adequate test that was fast enough for the village.
+11. No borehole is approved on a test that took the water below the main inflow.
 
 ## Other rules
 - Only an approval lists acceptable pumps and depths. The other verdicts give reasons alone.

@@ -66,7 +66,9 @@ deepest that the intake may be. Leave a corrosion limit blank if the pump has no
 ## How it decides
 1. **The test** must last 240 minutes, and have 10 readings, with one from half to four fifths of the
    way through. Its slowest rate must be within 10% of its fastest, and enough for the village. The
-   level must fall, and then regain 80% of that in as long as it was pumped.
+   level must fall, and then regain 80% of that in as long as it was pumped. No pumping reading may be
+   below the main inflow, though one may be at it. A retest can clear that, and the predicted level
+   and any poor recovery are still reported. The reason is left out if the borehole runs dry anyway.
 2. **The lowest level** is the rest level, plus the seasonal drop, plus the drawdown from pumping
    each day's water in one run, every day of the season. That drawdown is the test's, carried on
    along the steepest trend in its late pumping or its recovery (the Cooper-Jacob method), and scaled
@@ -80,7 +82,8 @@ deepest that the intake may be. Leave a corrosion limit blank if the pump has no
    and corrosion limits.
 
 The verdict is `approve` if the first three hold and a pump suits. It is `retest` if all that stands
-in the way is a flawed or slow test, a missing result or a curable failure, and otherwise `unsuitable`.
+in the way is a test that was flawed, slow or went below the inflow, a missing result or a curable
+failure, and otherwise `unsuitable`.
 A pump's room, width, reach and effort are only checked once there is a good test that is as fast as
 the pump, so a `retest` doesn't promise that any pump will fit.
 
@@ -89,7 +92,7 @@ Add up the rest level, the whole seasonal drop, and the deepest drawdown during 
 was none. If the fastest measured rate was above the village's, the drawdown is first scaled down by
 the village's rate ÷ the fastest rate. It is never scaled up. If the sum is below the main inflow,
 and not just at it, the verdict is `unsuitable`. So a hole that was emptied at the village's rate is
-turned down, while one that was emptied by a much faster pump gets a `retest`, if its test was flawed.
+turned down, while one that was emptied by a much faster pump can get a `retest`.
 
 ## What is proved, and what is tested
 Proved, for each call of `assess` that returns:
@@ -99,6 +102,8 @@ Proved, for each call of `assess` that returns:
 - Nothing is approved with a failed or missing required water test.
 - Nothing is approved on a test that was too short, sparse, unsteady or slow, or showed no drawdown.
   Its steadiness and speed are judged by the rates that are listed, even if there is only one.
+- Nothing is approved on a test with a pumping reading below the main inflow. That is given as a
+  reason exactly when there is such a reading and the borehole isn't found to run dry.
 - Nothing is approved unless the last reading within the pumping's length of time had regained the
   survey's share of the drawdown. Poor recovery is only reported if a reading at or after that time
   shows it.

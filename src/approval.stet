@@ -18,6 +18,7 @@ pub type Finding =
   | tested_too_slowly
   | poor_recovery
   | runs_dry(lowest_level: Metres?)
+  | tested_below_inflow
   | unsafe_water(Concern)
 
 // Something that stands in the way of one pump.
@@ -44,7 +45,8 @@ pub data Assessment {
 // Whether another test could clear this finding.
 pub fn Finding.can_be_retested(self) -> Bool {
   match self {
-    :flawed_test(_) | :tested_too_slowly | :unsafe_water(:missing(_)) => true
+    :flawed_test(_) | :tested_too_slowly | :tested_below_inflow => true
+    :unsafe_water(:missing(_)) => true
     :unsafe_water(:failed(limit, _)) => limit.is_curable
     :poor_recovery | :runs_dry(_) => false
   }
@@ -104,6 +106,7 @@ fn borehole_findings(survey: Survey, outlook: Outlook) -> List<Finding> {
   claim result.all(each => each.can_be_retested()) == not is_ruled_out(survey)
   claim if is_shown_dry(survey) { result.any(each => each is :runs_dry(_)) }
   claim if outlook is :unknown { not result.any(each => each is :runs_dry(_)) }
+  claim result.has(:tested_below_inflow) == (went_below_inflow(survey) and not runs_dry(survey))
 
   var findings = survey.test.flaws(survey.criteria).map(flaw => Finding.flawed_test(flaw))
 
@@ -113,12 +116,14 @@ fn borehole_findings(survey: Survey, outlook: Outlook) -> List<Finding> {
   }
 
   if survey.village.needed_rate() > survey.test.rate() { findings.push(:tested_too_slowly) }
+
+  inflow = survey.borehole.main_inflow_m
   match outlook {
-    :predicted(lowest) => if lowest > survey.borehole.main_inflow_m {
-      findings.push(:runs_dry(lowest))
-    }
+    :predicted(lowest) if lowest > inflow => findings.push(:runs_dry(lowest))
     :dry => findings.push(:runs_dry(none))
-    :unknown => {}
+    :predicted(_) | :unknown => if survey.test.pumping.any(reading => reading.level_m > inflow) {
+      findings.push(:tested_below_inflow)
+    }
   }
 
   findings + survey.water.concerns().map(concern => Finding.unsafe_water(concern))
@@ -201,10 +206,15 @@ fn verdict(findings: [Finding], installations: [Installation], rejections: [Reje
   }
 }
 
-// The test was adequate, the water came back and is drinkable, and the borehole can give the
-// village's rate all season.
+spec fn went_below_inflow(survey: Survey) -> Bool {
+  any reading in survey.test.pumping { reading.level_m > survey.borehole.main_inflow_m }
+}
+
+// The test was adequate and stayed at or above the inflow, the water came back and is drinkable,
+// and the borehole can give the village's rate all season.
 spec fn is_sound(survey: Survey) -> Bool {
   pumping_test.is_adequate(survey.test, survey.criteria)
+    and not went_below_inflow(survey)
     and pumping_test.is_back_in_time(survey.test, survey.criteria)
     and water.is_drinkable(survey.water)
     and village.is_served(survey.village, survey.test.rate())
@@ -231,18 +241,20 @@ spec fn fits(survey: Survey, design: Pump, pipes: Int) -> Bool {
     )
 }
 
-// No further test or treatment could make the borehole sound. Where there is a forecast, the sum
-// for a dry borehole plays no part.
-spec fn is_ruled_out(survey: Survey) -> Bool {
-  runs_dry = if can_predict(survey) {
+// Where the village has a forecast, the sum for a dry borehole plays no part.
+spec fn runs_dry(survey: Survey) -> Bool {
+  if can_predict(survey) {
     predicted_level(survey, survey.village.needed_rate()) > survey.borehole.main_inflow_m
   } else {
     is_shown_dry(survey)
   }
+}
 
+// No further test or treatment could make the borehole sound.
+spec fn is_ruled_out(survey: Survey) -> Bool {
   recovers_poorly = pumping_test.is_adequate(survey.test, survey.criteria)
     and not pumping_test.is_back_in_time(survey.test, survey.criteria)
-  runs_dry or recovers_poorly or water.is_incurable(survey.water)
+  runs_dry(survey) or recovers_poorly or water.is_incurable(survey.water)
 }
 
 // Nothing that is known so far is against the pump.
@@ -341,6 +353,10 @@ pub fn assess(survey: Survey, pumps: PumpTable) -> Assessment {
       and level == predicted_level(survey, survey.village.needed_rate())
       and forecast.allows_for(level, survey.test, survey.dry_season, survey.village.needed_rate())
   }
+
+  // A test that went below the inflow is given as a reason, unless the borehole runs dry anyway.
+  claim result.findings.has(:tested_below_inflow)
+    == (went_below_inflow(survey) and not runs_dry(survey))
 
   // Nobody is told that the water recovers poorly unless a reading shows it.
   claim if result.findings.has(:poor_recovery) {

@@ -92,6 +92,33 @@ test "a pump may draw the water below the inflow where the village's own rate do
   expect objections(assessment) is [:draws_below_inflow(_)]
 }
 
+test "one pumping reading a millimetre below the inflow is enough for a retest" {
+  var survey = samples.survey()
+  survey.test.rates_l_min = [60]
+  survey.test.pumping[3].level_m = 35
+  expect assess(survey, [samples.pump()]).verdict is :approve(_)
+
+  survey.test.pumping[3].level_m = 35.001
+  assessment = assess(survey, [samples.pump()])
+  expect assessment is Assessment { verdict: :retest, lowest_level_m: some(_), .. }
+  expect assessment.findings == [:tested_below_inflow]
+}
+
+test "a test below the inflow hides no poor recovery, and gives way to running dry" {
+  var survey = samples.survey()
+  survey.test.rates_l_min = [200]
+  survey.test.pumping[3].level_m = 36
+  survey.test.recovery = readings([(240, 17)])
+  survey.water.results[0].value = 9
+  assessment = assess(survey, [samples.pump()])
+  expect assessment.verdict == :unsuitable
+  expect assessment.findings is [:poor_recovery, :tested_below_inflow, :unsafe_water(_)]
+
+  survey.dry_season.drop_m = 22
+  expect assess(survey, [samples.pump()]).findings
+    is [:poor_recovery, :runs_dry(some(_)), :unsafe_water(_)]
+}
+
 fn verdict_on(results: [(Str, water.Value)]) -> Verdict {
   assess_with(
     survey => survey.water = water_with([("ph", 7), ("chloride_mg_l", 9)] + results)

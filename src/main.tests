@@ -127,6 +127,7 @@ fn expect_retest(survey: Survey, reasons: [Str]) {
 const too_short = "the test pumped for less than 240 minutes"
 const too_slow = "the test pumped 5 L/min, less than the village needs"
 const runs_dry = "the water would fall below the main inflow at 35 m"
+const went_below = "the test drew the water below the main inflow at 35 m"
 
 test "a hole that was emptied at the village's rate is unsuitable" with scenarios {
   expect_unsuitable(emptied_at([10]), [too_short, runs_dry])
@@ -137,12 +138,12 @@ test "a hole that was emptied at half the village's rate is unsuitable" with sce
 }
 
 test "a hole that was emptied by a much faster pump gets a retest" with scenarios {
-  expect_retest(emptied_at([30]), [too_short])
+  expect_retest(emptied_at([30]), [too_short, went_below])
 }
 
 // At 10 of the 16 L/min, the drawdown of 32 m would be 20 m.
 test "water that would be exactly at the inflow gets a retest" with scenarios {
-  expect_retest(emptied_at([15, 16], drop: 3), [too_short])
+  expect_retest(emptied_at([15, 16], drop: 3), [too_short, went_below])
 }
 
 test "water that would be a millimetre below the inflow is unsuitable" with scenarios {

@@ -62,6 +62,8 @@ fn finding_text(finding: Finding, survey: Survey) -> Text {
       "the water regained less than {survey.criteria.min_recovery_percent}% of its drawdown in time"
     :runs_dry(_) =>
       "the water would fall below the main inflow at {number(survey.borehole.main_inflow_m)} m"
+    :tested_below_inflow =>
+      "the test drew the water below the main inflow at {number(survey.borehole.main_inflow_m)} m"
     :unsafe_water(:failed(limit, value)) if limit.is_curable => {
       "{concern_text(:failed(limit, value))}; treat the borehole and sample it again"
     }
