@@ -224,6 +224,39 @@ test "a test may take the water down to the main inflow" with scenarios {
     """)
 }
 
+const above_rest = "a water level is more than 0.5 m above the rest level; "
+  + "check the rest level, and give levels and not drawdowns"
+
+fn example_with_recovery(recovery: [(Minutes, Depth)]) -> Survey {
+  var survey = json.decode<Survey>(example_survey)
+  survey.test.recovery = readings(recovery)
+  survey
+}
+
+test "a poor recovery can't pass by being entered as drawdowns" with scenarios {
+  levels = json.encode(example_with_recovery([(10, 16.9), (60, 16.5), (240, 16)]))
+  with_files(levels, example_pumps, () => {
+    expect run_command("s p").stdout.starts_with("Verdict: unsuitable\n")
+  })
+
+  drawdowns = levels.replace("16.900", "4.9").replace("16.500", "4.5").replace("16.000", "4")
+  with_files(drawdowns, example_pumps, () => {
+    expect run_command("s p") == refused("s: {above_rest}")
+  })
+}
+
+test "a pumping reading that is too far above the rest level is refused" with scenarios {
+  with_files(example_survey.replace("14.63", "11.499"), example_pumps, () => {
+    expect run_command("s p") == refused("s: {above_rest}")
+  })
+}
+
+test "a reading at minute 0 doesn't show that the water came back" with scenarios {
+  expect_retest(example_with_recovery([(0, 12)]), [
+    "the readings don't show whether the water came back in as long as it was pumped",
+  ])
+}
+
 table SurveySlip | from: Str            | to: Str               | message: Str {
   misspelled     | "other_litres"       | "other_liters"        | `"village": line 38: other_liters isn't allowed here. Did you mean other_litres?`
   no_margin      | `"below_water_m": 2` | `"below_water_m": 0`  | `"clearances.below_water_m": must be more than 0 and at most 2000`
