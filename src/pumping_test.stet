@@ -115,9 +115,12 @@ pub fn PumpingTest.timely_recovery(self) -> Reading? {
   @recovery.last_where(reading => reading.minute <= @duration())
 }
 
+// A reading at minute 0 was taken before any water could have come back.
 pub spec fn is_back_in_time(test: PumpingTest, criteria: Criteria) -> Bool {
   any reading in test.recovery {
-    is_last_in_time(test, reading) and has_regained(test, criteria, reading.level_m)
+    reading.minute > 0
+      and is_last_in_time(test, reading)
+      and has_regained(test, criteria, reading.level_m)
   }
 }
 

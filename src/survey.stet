@@ -33,3 +33,12 @@ pub proof fn no_level_is_below_the_bottom(survey: Survey) {
   claim every reading in survey.test.pumping { reading.level_m <= bottom }
   claim every reading in survey.test.recovery { reading.level_m <= bottom }
 }
+
+// Neither pumping nor resting can lift the water much above where it stood, so no verdict and no
+// forecast may rest on such a reading.
+pub proof fn no_level_is_far_above_rest(survey: Survey) {
+  spec highest = survey.test.rest_level_m.units - 500
+
+  claim every reading in survey.test.pumping { reading.level_m.units >= highest }
+  claim every reading in survey.test.recovery { reading.level_m.units >= highest }
+}
