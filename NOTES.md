@@ -19,16 +19,12 @@ them before the verdicts are relied on.
    since the sum for a dry borehole goes by the village's rate. A slower pump in the table is the
    way out.
 
-Questions 8 and 9 are cases that can **approve a bad borehole**. Each starts from the example survey.
+Question 8 is a case that can **approve a bad borehole**. It starts from the example survey.
 
 8. **Should water that never quite comes back be read as an aquifer that is running out?** Today it
    only steepens the trend. If the test's 4,800 L lower the aquifer by 0.5 m for good, the verdict is
    `approve`, at 24.7 m, though at that pace the village would reach the inflow in about a month.
    Carrying the loss on in a straight line would catch this, but would take any natural fall for it.
-9. **Should impossible recovery readings be refused?** Any level above the rest level counts as
-   recovered, however far above. So a borehole that is `unsuitable` with levels of 16.9, 16.5 and
-   16 m is approved if they are entered as drawdowns, 4.9, 4.5 and 4 m. So is one whose only recovery
-   reading is the rest level, at minute 0. Refusing them needs a tolerance.
 10. **Should small differences in recovery be ignored?** They can make a good borehole `unsuitable`:
     1 cm left of a 4 cm drawdown is poor recovery, and a natural fall of 0.3 m that is read a week
     later is taken for a steep trend. A least difference, or a latest reading, would prevent that.

@@ -44,8 +44,9 @@ pub fn pipes_to_order(survey: Survey, pumps: PumpTable) -> List<Text> {
 ## What to supply
 **Measure every depth down from where the pump's first pipe will hang.** If the readings were taken
 from the ground, add the height of the pump stand. **Give levels, and not drawdowns, and keep
-measuring the rate until the pump stops.** Neither mistake is noticed, and either can get a poor
-borehole approved.
+measuring the rate until the pump stops.** Either mistake can get a poor borehole approved. A survey
+is refused if any pumping or recovery reading is more than 0.5 m above the rest level, which catches
+most drawdowns.
 
 The survey is JSON. Start from [examples/survey.json](examples/survey.json), which has every field.
 
@@ -66,9 +67,12 @@ deepest that the intake may be. Leave a corrosion limit blank if the pump has no
 ## How it decides
 1. **The test** must last 240 minutes, and have 10 readings, with one from half to four fifths of the
    way through. Its slowest rate must be within 10% of its fastest, and enough for the village. The
-   level must fall, and then regain 80% of that in as long as it was pumped. No pumping reading may be
-   below the main inflow, though one may be at it. A retest can clear that, and the predicted level
-   and any poor recovery are still reported. The reason is left out if the borehole runs dry anyway.
+   level must fall, and then regain 80% of that in as long as it was pumped. A recovery reading at
+   minute 0 is accepted, but never shows that the water came back.
+
+   No pumping reading may be below the main inflow, though one may be at it. A retest can clear that,
+   and the predicted level and any poor recovery are still reported. The reason is left out if the
+   borehole runs dry anyway.
 2. **The lowest level** is the rest level, plus the seasonal drop, plus the drawdown from pumping
    each day's water in one run, every day of the season. That drawdown is the test's, carried on
    along the steepest trend in its late pumping or its recovery (the Cooper-Jacob method), and scaled
@@ -104,9 +108,9 @@ Proved, for each call of `assess` that returns:
   Its steadiness and speed are judged by the rates that are listed, even if there is only one.
 - Nothing is approved on a test with a pumping reading below the main inflow. That is given as a
   reason exactly when there is such a reading and the borehole isn't found to run dry.
-- Nothing is approved unless the last reading within the pumping's length of time had regained the
-  survey's share of the drawdown. Poor recovery is only reported if a reading at or after that time
-  shows it.
+- Nothing is approved unless the last reading within the pumping's length of time was after minute
+  0, and had regained the survey's share of the drawdown. Poor recovery is only reported if a reading
+  at or after that time shows it.
 - The level that is predicted for the village, or for an approved pump, is at least the rest level,
   the whole seasonal drop, and the test's deepest drawdown scaled to that rate. For an approval,
   neither is below the main inflow.
@@ -141,7 +145,7 @@ Only tested:
 - The defaults, reading the files, the other exit codes, and wording the report.
 
 Checked at run time:
-- Ranges, the order of readings, that no level is below the bottom, and a survey's other conditions
-  are checked as it is read or built. The proofs rely on them.
+- Ranges, the order of readings, that no level is below the bottom or over 0.5 m above rest, and a
+  survey's other conditions are checked as it is read or built. The proofs rely on them.
 - Each forecast checks that the season's added drawdown is not negative, and is small enough to add
   up. It panics otherwise, which the ranges should make impossible.

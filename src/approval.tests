@@ -1,4 +1,4 @@
-import ./pumping_test { Rates, Reading }
+import ./pumping_test { PumpingTest, Rates, Reading }
 import ./samples { logged, readings, water_with }
 import ./units { Depth, Minutes }
 import ./village { Village }
@@ -274,9 +274,11 @@ test "every mix of mishaps gets the verdict of the worst one that can be seen" {
 
 type Level = Depth where it <= 48
 
-fn in_order(pairs: [(Minutes, Level)]) -> List<Reading> {
-  var ordered =
-    pairs.map(((minute, level_m)) => Reading { minute, level_m }).sorted_by(each => each.minute)
+// A survey refuses a level that is over 0.5 m above rest, so those are moved down to there.
+fn in_order(pairs: [(Minutes, Level)], rest: Level) -> List<Reading> {
+  var ordered = pairs
+    .map(((minute, level)) => Reading { minute, level_m: max(level, rest - 0.5) })
+    .sorted_by(each => each.minute)
   ordered.dedup_by(each => each.minute)
   ordered
 }
@@ -295,9 +297,12 @@ test "however odd the readings, an approved intake is below the end-of-season re
     min_recovery_percent: 0,
   }
 
-  survey.test.rest_level_m = rest
-  survey.test.pumping = in_order(pumping)
-  survey.test.recovery = in_order(recovery)
+  survey.test = PumpingTest {
+    ..survey.test,
+    rest_level_m: rest,
+    pumping: in_order(pumping, rest),
+    recovery: in_order(recovery, rest),
+  }
 
   assessment = assess(survey, [design, Pump { ..samples.pump(), name: "{design.name} too" }])
   :approve(installations) = assessment.verdict else return
@@ -314,15 +319,20 @@ test "however odd its readings, a flawed test is repeated unless they add up to 
   assessment = assess_with(survey => {
     survey.criteria.min_readings = pumping.size + 1
     survey.dry_season.drop_m = drop
-    survey.test.rest_level_m = rest
-    survey.test.rates_l_min = rates
-    survey.test.pumping = in_order(pumping)
-    survey.test.recovery = in_order(recovery)
+    survey.test = PumpingTest {
+      rest_level_m: rest,
+      rates_l_min: rates,
+      pumping: in_order(pumping, rest),
+      recovery: in_order(recovery, rest),
+    }
   })
 
   // The village needs 10 L/min, and the inflow is at 35 m. Multiplying through avoids rounding.
   var drawdown = 0, fastest = 1000
-  for reading in in_order(pumping) { drawdown = max(drawdown, reading.level_m.units - rest.units) }
+  for reading in in_order(pumping, rest) {
+    drawdown = max(drawdown, reading.level_m.units - rest.units)
+  }
+
   for rate in rates { fastest = max(fastest, rate.units) }
   if (rest.units + drop.units) * fastest + drawdown * 1000 > 35_000 * fastest {
     expect assessment.verdict == :unsuitable

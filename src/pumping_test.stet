@@ -134,7 +134,7 @@ pub spec fn is_seen_not_back(test: PumpingTest, criteria: Criteria) -> Bool {
 pub fn PumpingTest.has_recovered(self, criteria: Criteria) -> Bool {
   claim result == is_back_in_time(self, criteria)
 
-  @timely_recovery() is some(reading) and @is_back(reading, criteria)
+  @timely_recovery() is some(reading) and reading.minute > 0 and @is_back(reading, criteria)
 }
 
 // Whether the readings settle it: the water was back in time, or was seen not to be.

@@ -72,6 +72,16 @@ test "a field sheet may start at minute 0, but can't end there" {
   expect sample.flaws(Criteria { min_minutes: 0, min_readings: 0 }) == [:no_late_reading]
 }
 
+test "a reading at minute 0 never shows that the water came back" {
+  criteria = Criteria { min_recovery_percent: each(0, 80) }
+  expect with_recovery([(0, 12)]).flaws(criteria) == [:unclear_recovery]
+  expect with_recovery([(0, 12), (240.01, 12)]).flaws(criteria) == [:unclear_recovery]
+  expect with_recovery([(0.01, 12)]).has_recovered(criteria)
+
+  still_down = with_recovery([(0, 12), (300, 17.001)])
+  expect still_down.flaws(criteria) == [] and not still_down.has_recovered(criteria)
+}
+
 test "coming back days later doesn't count as recovering" {
   sluggish = with_recovery([(240, 15), (4320, 12)])
   expect sluggish.flaws(Criteria {}) == []

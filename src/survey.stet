@@ -15,7 +15,10 @@ pub data Survey {
   village: Village,
   water: Water,
   clearances: Clearances,
-} where has_levels_inside(test, borehole), "a water level is below the bottom of the borehole"
+}
+  where has_levels_inside(test, borehole), "a water level is below the bottom of the borehole",
+    has_no_level_far_above_rest(test),
+    "a water level is more than 0.5 m above the rest level; check the rest level, and give levels and not drawdowns"
 
 pub Survey is Json
 
@@ -23,6 +26,12 @@ fn has_levels_inside(test: PumpingTest, borehole: Borehole) -> Bool {
   test.rest_level_m <= borehole.depth()
     and test.pumping.all(reading => reading.level_m <= borehole.depth())
     and test.recovery.all(reading => reading.level_m <= borehole.depth())
+}
+
+fn has_no_level_far_above_rest(test: PumpingTest) -> Bool {
+  highest = test.rest_level_m - 0.5
+  test.pumping.all(reading => reading.level_m >= highest)
+    and test.recovery.all(reading => reading.level_m >= highest)
 }
 
 // The `where` above is tested wherever a Survey is read or built, so this holds of every one.

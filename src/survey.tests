@@ -7,8 +7,8 @@ fn refusal(rest: Depth = 12, pumped: Depth = 16, recovering: Depth = 13) -> Text
   test = PumpingTest {
     rest_level_m: rest,
     rates_l_min: [20],
-    pumping: readings([(1, 14), (120, pumped), (240, 17)]),
-    recovery: readings([(1, 14), (10, recovering), (60, 12)]),
+    pumping: readings([(1, 47.6), (120, pumped), (240, 47.8)]),
+    recovery: readings([(1, 47.7), (10, recovering), (60, 47.6)]),
   }
 
   text =
@@ -24,6 +24,13 @@ test "any level may be at the bottom, and none may be below it" {
   expect refusal(rest: 48.001) == too_deep
   expect refusal(pumped: 48.001) == too_deep
   expect refusal(recovering: 48.001) == too_deep
+}
+
+test "a reading may be half a metre above the rest level, and no more" {
+  expect refusal(pumped: 11.5, recovering: 11.5) == ""
+  expect refusal(rest: 0.2, pumped: 0, recovering: 0) == ""
+  expect refusal(pumped: 11.499).ends_with("give levels and not drawdowns")
+  expect refusal(recovering: 11.499).ends_with("give levels and not drawdowns")
 }
 
 const example: Str = embed "../examples/survey.json"
