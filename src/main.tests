@@ -252,9 +252,70 @@ test "a pumping reading that is too far above the rest level is refused" with sc
 }
 
 test "a reading at minute 0 doesn't show that the water came back" with scenarios {
-  expect_retest(example_with_recovery([(0, 12)]), [
-    "the readings don't show whether the water came back in as long as it was pumped",
-  ])
+  expect_output(example_with_recovery([(0, 12)]), 1, """
+    Verdict: retest
+
+    The village needs 6000 L a day, or 10 L/min.
+
+    Reasons:
+    - the readings don't show whether the water came back in as long as it was pumped
+
+    Pumps not accepted:
+    - Lever with PVC pipe: can't be judged until the pumping test is repeated
+    - Lever with galvanised pipe: can't be judged until the pumping test is repeated
+    - Lever with galvanised pipe: would corrode at pH 6.2; it needs at least 6.5
+    - Deep lever with stainless pipe: can't be judged until the pumping test is repeated
+    - Direct action: needs its intake at 18.4 m, and reaches 15 m
+
+    Advice:
+    - ph is 6.2, and should be at least 6.5 and at most 8.5
+
+    """)
+}
+
+test "no crew is sent back for a pump that can't reach the water" with scenarios {
+  var survey = json.decode<Survey>(example_survey)
+  survey.test.rates_l_min = [17]
+  rows = example_pumps.lines()
+  expected = """
+    Verdict: unsuitable
+
+    The village needs 6000 L a day, or 10 L/min.
+    At that rate, the water is predicted to fall to 19.768 m.
+
+    Pumps not accepted:
+    - Direct action: needs its intake at 24.4 m, and reaches 15 m
+
+    Advice:
+    - ph is 6.2, and should be at least 6.5 and at most 8.5
+
+    """
+  expect_output(survey, 1, expected, pumps: "{rows[0]}\n{rows[4]}\n")
+}
+
+test "a hole that was emptied at the slowest pump's rate is unsuitable" with scenarios {
+  var survey = emptied_at([12])
+  survey.village.people = 100
+  expect_output(survey, 1, """
+    Verdict: unsuitable
+
+    The village needs 2700 L a day, or 4.5 L/min.
+
+    Reasons:
+    - the test pumped for less than 240 minutes
+    - the test drew the water below the main inflow at 35 m
+
+    Pumps not accepted:
+    - Lever with PVC pipe: would draw the water below the main inflow
+    - Lever with galvanised pipe: would draw the water below the main inflow
+    - Lever with galvanised pipe: would corrode at pH 6.2; it needs at least 6.5
+    - Deep lever with stainless pipe: would draw the water below the main inflow
+    - Direct action: would draw the water below the main inflow
+
+    Advice:
+    - ph is 6.2, and should be at least 6.5 and at most 8.5
+
+    """)
 }
 
 table SurveySlip | from: Str            | to: Str               | message: Str {
