@@ -293,16 +293,27 @@ spec fn is_safe(survey: Survey, planned: Installation) -> Bool {
     and installation.has_true_effort(planned)
 }
 
-// The rest level, the seasonal drop and some reading's drawdown add up to below the main inflow,
-// both as it was measured and when it is scaled to the village's rate from any measured rate.
+// The pump could be installed with the water where the season alone would leave it.
+spec fn fits_unpumped(survey: Survey, design: Pump) -> Bool {
+  level = survey.test.rest_level_m + survey.dry_season.drop_m
+  level <= survey.borehole.depth() and any pipes: Int {
+    installation.can_install(design, pipes, level, survey.borehole, survey.clearances)
+  }
+}
+
 spec fn is_shown_dry(survey: Survey) -> Bool {
+  is_shown_dry_at(survey, survey.village.needed_rate())
+}
+
+// The rest level, the seasonal drop and some reading's drawdown add up to below the main inflow,
+// both as it was measured and when it is scaled to this flow from any measured rate.
+spec fn is_shown_dry_at(survey: Survey, flow: Hundredths) -> Bool {
   rest = survey.test.rest_level_m.units
   room = survey.borehole.main_inflow_m.units - rest - survey.dry_season.drop_m.units
   room < 0 or any reading in survey.test.pumping {
     drawdown = reading.level_m.units - rest
-    drawdown > room and every rate in survey.test.rates_l_min {
-      drawdown * survey.village.needed_rate().units > room * rate.units
-    }
+    drawdown > room
+      and every rate in survey.test.rates_l_min { drawdown * flow.units > room * rate.units }
   }
 }
 
@@ -342,7 +353,15 @@ pub fn assess(survey: Survey, pumps: PumpTable) -> Assessment {
   // No crew is sent back to a borehole whose readings already show that it runs dry.
   claim if is_shown_dry(survey) { result.verdict is :unsuitable }
 
-  // Nor is a borehole said to run dry on anything less, unless there is a forecast.
+  // Nor unless some pump has a chance: the readings don't show that its flow would empty the hole,
+  // and it could be installed if pumping didn't lower the water at all.
+  claim if result.verdict is :retest {
+    pumps.any(design => {
+      not is_shown_dry_at(survey, design.flow_l_min) and fits_unpumped(survey, design)
+    })
+  }
+
+  // No borehole is said to run dry on anything less than the sum, unless there is a forecast.
   claim if not can_predict(survey) {
     result.lowest_level_m is none
       and result.findings.any(each => each is :runs_dry(_)) == is_shown_dry(survey)
