@@ -14,10 +14,6 @@ them before the verdicts are relied on.
    is approved, with a pump that withstands it, unless the survey sets a limit. The example doesn't.
 5. **May a pump draw faster than the borehole was tested?** We say no, and ask for a retest, since
    drawdown can grow faster than the rate does.
-6. **What if the faster test that a pump needs can't be done?** A borehole may serve the village's
-   rate, and yet be emptied at the rate of the slowest pump in the table. Both tests give `retest`,
-   since the sum for a dry borehole goes by the village's rate. A slower pump in the table is the
-   way out.
 
 Question 8 is a case that can **approve a bad borehole**. It starts from the example survey.
 
@@ -28,11 +24,6 @@ Question 8 is a case that can **approve a bad borehole**. It starts from the exa
 10. **Should small differences in recovery be ignored?** They can make a good borehole `unsuitable`:
     1 cm left of a 4 cm drawdown is poor recovery, and a natural fall of 0.3 m that is read a week
     later is taken for a steep trend. A least difference, or a latest reading, would prevent that.
-11. **Should a pump that could never fit still earn a `retest`?** One that has no forecast, since the
-    test was flawed or slower than the pump, isn't checked for room, width, reach or effort. With a
-    test at 17 L/min and a drop of 19 m, a crew is sent back for the sake of "Direct action", which
-    reaches 15 m. Checking it at the rest level plus the drop would make that `unsuitable`. We
-    recommend it, but it would change answers that the owner asked to keep.
 12. **Should the report quote the worst of several failed results?** It quotes the first, so samples
     of 1 and 5,000 E. coli read as "is 1". The verdict is the same.
 
@@ -49,19 +40,26 @@ Question 8 is a case that can **approve a bad borehole**. It starts from the exa
 8. Nobody is sent to retest a borehole whose readings already show, by the sum in README.md, that it
    runs dry.
 9. A test that is slower than the village needs never leads to approval.
-10. That sum never changes the answer to an adequate test that was fast enough for the village.
+10. That sum never changes the answer for the village, or a pump, that has its own forecast.
 11. No borehole is approved on a test that took the water below the main inflow.
+12. Nobody is sent to retest unless some pump could be installed with the water at the rest level
+    plus the seasonal drop.
+13. Trying a pump that has no forecast of its own never changes an approved installation.
 
 ## Other rules
 - Only an approval lists acceptable pumps and depths. The other verdicts give reasons alone.
-- A flawed test's readings make a borehole `unsuitable` only by the sum for a dry borehole, and never
-  for poor recovery. The sum uses the village's rate as it is reported, rounded up to 0.01 L/min, and
-  is not itself rounded. One deep pumping reading is enough, and recovery readings don't count.
+- A flawed test's readings make a borehole `unsuitable` only by the sum for a dry borehole, at the
+  village's rate or the pumps', and never for poor recovery. The sum uses the village's rate as it is
+  reported, rounded up to 0.01 L/min, and is not itself rounded. One deep pumping reading is enough,
+  and recovery readings don't count.
 - When that sum rules out a borehole with no forecast, its reason follows the test's and comes before
   the water's. Each pump that is fast enough "would draw the water below the main inflow". The
-  library's `runs_dry` and `draws_below_inflow` then hold no level.
-- The verdict is `unsuitable`, even with a flawed test, if every pump is too slow or would corrode.
-  So it speaks of this borehole with this pump table.
+  library's `runs_dry` and `draws_below_inflow` then hold no level. Nor does `draws_below_inflow` for
+  a pump that is faster than the test.
+- The verdict is `unsuitable`, even with a flawed test, if every pump is ruled out. So it speaks of
+  this borehole with this pump table.
+- The depth and effort that are quoted against a pump with no forecast of its own are the least that
+  it would need.
 - Poor recovery is `unsuitable` only if a reading shows it at or after the pumping's length of time.
   If the readings leave it unclear, the verdict is `retest`.
 - The recovery's trend comes from two readings: the last within the pumping's length of time, and

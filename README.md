@@ -88,8 +88,6 @@ deepest that the intake may be. Leave a corrosion limit blank if the pump has no
 The verdict is `approve` if the first three hold and a pump suits. It is `retest` if all that stands
 in the way is a test that was flawed, slow or went below the inflow, a missing result or a curable
 failure, and otherwise `unsuitable`.
-A pump's room, width, reach and effort are only checked once there is a good test that is as fast as
-the pump, so a `retest` doesn't promise that any pump will fit.
 
 **A flawed or slow test gives no predicted level, but can still show that the borehole runs dry.**
 Add up the rest level, the whole seasonal drop, and the deepest drawdown during pumping, or 0 if there
@@ -97,6 +95,16 @@ was none. If the fastest measured rate was above the village's, the drawdown is 
 the village's rate ÷ the fastest rate. It is never scaled up. If the sum is below the main inflow,
 and not just at it, the verdict is `unsuitable`. So a hole that was emptied at the village's rate is
 turned down, while one that was emptied by a much faster pump can get a `retest`.
+
+**A pump has no forecast of its own if the test was flawed, or slower than the pump.** It can't be
+approved, but it can still be ruled out, by these steps in order:
+1. The sum is made with the pump's flow in place of the village's rate. If that, or the village's
+   predicted level, is below the main inflow, the pump "would draw the water below the main inflow".
+2. It is tried for room, reach, width and effort, with the water at the village's predicted level, or
+   if there is none, at the rest level plus the seasonal drop.
+
+With no pump left, the verdict is `unsuitable`. A `retest` means that some pump may fit, and not that
+it will. The sum never changes the answer for the village, or a pump, that has its own forecast.
 
 ## What is proved, and what is tested
 Proved, for each call of `assess` that returns:
@@ -122,11 +130,13 @@ Proved, for each call of `assess` that returns:
 - The verdict is `unsuitable` exactly when the borehole is ruled out, or every pump is. A borehole is
   ruled out by running dry, by poor recovery in an adequate test, or by a failed required water test
   that isn't curable. A pump is ruled out by being too slow, by a result beyond its corrosion limits,
-  or by a forecast that leaves it no place to work. One that is faster than the test has no forecast.
+  by its own forecast if that leaves it no place to work, or else by the two steps above.
   Whatever is neither approved nor ruled out gets `retest`.
 - A borehole whose readings show, by the sum above, that it runs dry is always `unsuitable`. A flawed
   or slow test gives no predicted level, and has running dry among the borehole's reasons only when
-  that sum shows it. Where there is a forecast, the sum changes no verdict.
+  that sum shows it. The sum never rules out a village or a pump that has its own forecast.
+- A `retest` is only given if some pump could be installed with the water at the rest level plus the
+  seasonal drop, and the sum at that pump's flow isn't below the main inflow.
 - Each rejected pump has a reason, and so does each verdict other than `approve`.
 
 Also proved:

@@ -12,7 +12,7 @@ import ./water { Concern }
 pub type Verdict = approve(List<Installation>) | retest | unsuitable
 
 // Something that stands in the way of approval, whichever pump is chosen. Here and in an
-// Objection, there is a lowest level only if the test gave a forecast.
+// Objection, there is a lowest level only if the village or that pump has its own forecast.
 pub type Finding =
   | flawed_test(Flaw)
   | tested_too_slowly
@@ -129,6 +129,27 @@ fn borehole_findings(survey: Survey, outlook: Outlook) -> List<Finding> {
   findings + survey.water.concerns().map(concern => Finding.unsafe_water(concern))
 }
 
+// What already rules out a pump that has no forecast of its own, given that the water will fall at
+// least to `level`.
+fn objection_at_best(survey: Survey, pump: Pump, level: Metres) -> Objection? {
+  proved require level >= survey.test.rest_level_m + survey.dry_season.drop_m
+
+  claim (result is none) == may_fit_at(survey, pump, level)
+  claim if result is none { has_a_chance(survey, pump) }
+  claim result is none | some(:draws_below_inflow(none) | :cannot_install(_))
+
+  proof sum_shows_dry(survey, pump.flow_l_min)
+  proof fits_in_higher_water(survey, pump, level)
+  at_best = forecast.best_case_level(survey.test, survey.dry_season, pump.flow_l_min)
+  if max(at_best, level) > survey.borehole.main_inflow_m { return :draws_below_inflow(none) }
+
+  _ = installation.plan(pump, level, survey.borehole, survey.clearances) catch obstacle {
+    return :cannot_install(obstacle)
+  }
+
+  none
+}
+
 // A fast pump takes the water lower than the village's average rate would, so each pump gets a
 // forecast of its own.
 fn install(survey: Survey, pump: Pump, outlook: Outlook) -> Installation fails Objection {
@@ -139,21 +160,29 @@ fn install(survey: Survey, pump: Pump, outlook: Outlook) -> Installation fails O
   }
 
   claim may_fit(survey, pump) == (succeeds or fails :no_forecast or fails :faster_than_test)
+  claim if succeeds or fails :no_forecast or fails :faster_than_test { has_a_chance(survey, pump) }
 
   if pump.flow_l_min < survey.village.needed_rate() { fail :too_slow }
   at_village_rate = match outlook {
     :predicted(lowest) => lowest
     :dry => fail :draws_below_inflow(none)
-    :unknown => fail :no_forecast
+    :unknown => {
+      at_rest = survey.test.rest_level_m + survey.dry_season.drop_m
+      fail objection_at_best(survey, pump, at_rest) else :no_forecast
+    }
   }
 
-  if pump.flow_l_min > survey.test.rate() { fail :faster_than_test }
+  if pump.flow_l_min > survey.test.rate() {
+    fail objection_at_best(survey, pump, at_village_rate) else :faster_than_test
+  }
 
   at_pump_rate =
     forecast.lowest_level(survey.test, survey.dry_season, survey.village, pump.flow_l_min)
   lowest = max(at_village_rate, at_pump_rate)
   if lowest > survey.borehole.main_inflow_m { fail :draws_below_inflow(lowest) }
 
+  proof forecast_covers_sum(survey, pump.flow_l_min, at_pump_rate)
+  proof fits_in_higher_water(survey, pump, lowest)
   installation.plan(pump, lowest, survey.borehole, survey.clearances) catch obstacle {
     fail :cannot_install(obstacle)
   }
@@ -176,6 +205,8 @@ fn fit(survey: Survey, pump: Pump, outlook: Outlook) -> Fit {
 
   claim (result is :rejected(rejection) and not rejection.can_be_retested())
     == not may_suit(survey, pump)
+
+  claim if may_suit(survey, pump) { has_a_chance(survey, pump) }
 
   claim if result is :rejected(rejection) {
     rejection.pump == pump and rejection.objections.size > 0
@@ -262,11 +293,26 @@ spec fn may_suit(survey: Survey, design: Pump) -> Bool {
   may_fit(survey, design) and not pump.is_attacked(design, survey.water)
 }
 
-// The same, leaving corrosion aside. A pump that is faster than the test can't be judged yet.
+// The same, leaving corrosion aside. Where a pump has its own forecast, nothing else counts.
 spec fn may_fit(survey: Survey, design: Pump) -> Bool {
   if not village.is_served(survey.village, design.flow_l_min) { return false }
-  if not can_predict(survey) { return not is_shown_dry(survey) }
-  design.flow_l_min > survey.test.rate() or any pipes: Int { fits(survey, design, pipes) }
+  if not can_predict(survey) {
+    may_fit_at(survey, design, survey.test.rest_level_m + survey.dry_season.drop_m)
+  } else if design.flow_l_min > survey.test.rate() {
+    may_fit_at(survey, design, predicted_level(survey, survey.village.needed_rate()))
+  } else {
+    any pipes: Int { fits(survey, design, pipes) }
+  }
+}
+
+// Neither this level nor the sum at the pump's flow is below the inflow, and the pump could be
+// installed with the water at this level.
+spec fn may_fit_at(survey: Survey, design: Pump, level: Metres) -> Bool {
+  0 <= level <= survey.borehole.main_inflow_m
+    and not is_shown_dry_at(survey, design.flow_l_min)
+    and any pipes: Int {
+      installation.can_install(design, pipes, level, survey.borehole, survey.clearances)
+    }
 }
 
 spec fn predicted_level(survey: Survey, rate: Hundredths) -> Metres {
@@ -293,6 +339,10 @@ spec fn is_safe(survey: Survey, planned: Installation) -> Bool {
     and installation.has_true_effort(planned)
 }
 
+spec fn has_a_chance(survey: Survey, design: Pump) -> Bool {
+  not is_shown_dry_at(survey, design.flow_l_min) and fits_unpumped(survey, design)
+}
+
 // The pump could be installed with the water where the season alone would leave it.
 spec fn fits_unpumped(survey: Survey, design: Pump) -> Bool {
   level = survey.test.rest_level_m + survey.dry_season.drop_m
@@ -314,6 +364,55 @@ spec fn is_shown_dry_at(survey: Survey, flow: Hundredths) -> Bool {
     drawdown = reading.level_m.units - rest
     drawdown > room
       and every rate in survey.test.rates_l_min { drawdown * flow.units > room * rate.units }
+  }
+}
+
+proof fn sum_shows_dry(survey: Survey, flow: Hundredths) {
+  require flow > 0
+
+  spec at_best = forecast.best_case_level(survey.test, survey.dry_season, flow)
+  claim is_shown_dry_at(survey, flow) == (at_best > survey.borehole.main_inflow_m)
+
+  rest = survey.test.rest_level_m.units
+  room = survey.borehole.main_inflow_m.units - rest - survey.dry_season.drop_m.units
+  deepest = survey.test.drawdown().units
+  fastest = survey.test.fastest_rate().units
+  prove (at_best > survey.borehole.main_inflow_m)
+    == (deepest * min(flow.units, fastest) > room * fastest)
+  if room >= 0 {
+    prove (deepest * min(flow.units, fastest) > room * fastest)
+      == (deepest > room and deepest * flow.units > room * fastest)
+    prove every reading in survey.test.pumping {
+      (reading.level_m.units - rest) * flow.units <= deepest * flow.units
+    }
+
+    prove every rate in survey.test.rates_l_min { room * rate.units <= room * fastest }
+  }
+}
+
+// A forecast is never kinder than the sum.
+proof fn forecast_covers_sum(survey: Survey, flow: Hundredths, level: Metres) {
+  require forecast.allows_for(level, survey.test, survey.dry_season, flow)
+
+  claim if level <= survey.borehole.main_inflow_m { not is_shown_dry_at(survey, flow) }
+}
+
+proof fn fits_in_higher_water(survey: Survey, design: Pump, level: Metres) {
+  spec at_rest = survey.test.rest_level_m + survey.dry_season.drop_m
+
+  require at_rest <= level
+
+  claim every pipes: Int {
+    if level <= survey.borehole.main_inflow_m
+        and installation.can_install(design, pipes, level, survey.borehole, survey.clearances) {
+      fits_unpumped(survey, design)
+    }
+  }
+
+  if level <= survey.borehole.main_inflow_m {
+    installation.shallower_water_is_easier(
+      design, at_rest, level, survey.borehole, survey.clearances,
+    )
   }
 }
 
@@ -353,13 +452,8 @@ pub fn assess(survey: Survey, pumps: PumpTable) -> Assessment {
   // No crew is sent back to a borehole whose readings already show that it runs dry.
   claim if is_shown_dry(survey) { result.verdict is :unsuitable }
 
-  // Nor unless some pump has a chance: the readings don't show that its flow would empty the hole,
-  // and it could be installed if pumping didn't lower the water at all.
-  claim if result.verdict is :retest {
-    pumps.any(design => {
-      not is_shown_dry_at(survey, design.flow_l_min) and fits_unpumped(survey, design)
-    })
-  }
+  // Nor for pumps that could never work.
+  claim if result.verdict is :retest { pumps.any(design => has_a_chance(survey, design)) }
 
   // No borehole is said to run dry on anything less than the sum, unless there is a forecast.
   claim if not can_predict(survey) {
@@ -408,6 +502,10 @@ pub fn assess(survey: Survey, pumps: PumpTable) -> Assessment {
 
     invariant (not installations.is_empty() or rejections.any(each => each.can_be_retested()))
       == pumps[..at].any(done => may_suit(survey, done))
+
+    invariant every done in pumps[..at] {
+      if may_suit(survey, done) { has_a_chance(survey, done) }
+    }
 
     match fit(survey, design, outlook) {
       :suits(planned) => installations.push(planned)

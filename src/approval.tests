@@ -76,11 +76,12 @@ test "a flawed test can show that the water runs dry, by less than a millimetre"
   var survey = samples.survey()
   survey.criteria.min_minutes = 360
   survey.dry_season.drop_m = 20.619
-  expect assess(survey, [samples.pump()]).verdict == :retest
+  gentle = Pump { ..samples.pump(), flow_l_min: 10, max_effort_n: 400 }
+  expect assess(survey, [gentle]).verdict == :retest
 
   // And now it would be 2.38143 m.
   survey.test.pumping[3].level_m = 17.001
-  assessment = assess(survey, [samples.pump()])
+  assessment = assess(survey, [gentle])
   expect assessment is Assessment { verdict: :unsuitable, lowest_level_m: none, .. }
   expect assessment.findings == [:flawed_test(:too_short), :runs_dry(none)]
   expect objections(assessment) == [:draws_below_inflow(none)]
@@ -212,7 +213,11 @@ test "a rejected pump is given its first obstacle, and then each risk of corrosi
   risks: List<Objection> = [:corrodes(:too_acid(6.8, 7)), :corrodes(:too_salty(40, 25))]
   cases: List<(Pump, Objection)> = [
     (Pump { ..hopeless, flow_l_min: 5, pipe_m: 50 }, :too_slow),
-    (Pump { ..hopeless, flow_l_min: 30, pipe_m: 50 }, :faster_than_test),
+    (
+      Pump { ..samples.pump(), flow_l_min: 30, min_ph: 7, max_chloride_mg_l: 25 },
+      :faster_than_test,
+    ),
+    (Pump { ..hopeless, flow_l_min: 30, pipe_m: 50 }, :cannot_install(:no_room(19.202))),
     (Pump { ..hopeless, pipe_m: 50 }, :cannot_install(:no_room(20.668))),
     (hopeless, :cannot_install(:out_of_reach(24.5, 15))),
     (Pump { ..hopeless, max_depth_m: 45 }, :cannot_install(:too_wide(24.5))),
@@ -224,19 +229,71 @@ test "a rejected pump is given its first obstacle, and then each risk of corrosi
   }
 }
 
+test "a pump with no forecast is tried at the village's level, or else at the season's" {
+  is_flawed = each(false, true)
+  (level, intake): (Depth, Depth) = if is_flawed { (16, 18.5) } else { (19.202, 21.5) }
+  effort = if is_flawed { 130 } else { 155 }
+  var survey = samples.survey()
+  if is_flawed { survey.criteria.min_minutes = 360 }
+
+  just_fits = Pump { ..samples.pump(), flow_l_min: 30, max_depth_m: intake, max_effort_n: effort }
+  assessment = assess(survey, [just_fits])
+  expect assessment.verdict == :retest
+  expect objections(assessment) == [if is_flawed { :no_forecast } else { :faster_than_test }]
+
+  cases: List<(Pump, Obstacle)> = [
+    (Pump { ..just_fits, pipe_m: 50 }, :no_room(level)),
+    (Pump { ..just_fits, max_depth_m: intake - 0.001 }, :out_of_reach(intake, intake - 0.001)),
+    (Pump { ..just_fits, width_mm: 103 }, :too_wide(intake)),
+    (Pump { ..just_fits, max_effort_n: effort - 1 }, :too_heavy(effort, effort - 1)),
+  ]
+
+  for (design, obstacle) in cases {
+    ruled_out = assess(survey, [design])
+    expect ruled_out.verdict == :unsuitable and objections(ruled_out) == [:cannot_install(obstacle)]
+  }
+}
+
+test "the sum at a pump's flow may reach the inflow, and comes before any obstacle" {
+  // The pump is faster than every rate, so the drawdown of 5 m isn't scaled.
+  fast = Pump { ..samples.pump(), flow_l_min: 30, max_effort_n: 400 }
+  var survey = samples.survey()
+  survey.dry_season.drop_m = 18
+  expect objections(assess(survey, [fast])) == [:faster_than_test]
+
+  survey.dry_season.drop_m = 18.001
+  assessment = assess(survey, [Pump { ..fast, max_depth_m: 15 }])
+  expect assessment.verdict == :unsuitable and assessment.findings == []
+  expect objections(assessment) == [:draws_below_inflow(none)]
+
+  // At 20.5 of the 21 L/min, it would be 4.881 m.
+  expect objections(assess(survey, [Pump { ..fast, flow_l_min: 20.5 }])) == [:faster_than_test]
+}
+
+test "a village's level below the inflow rules out a pump that is faster than the test" {
+  // The sum comes to 32 m, but the poor recovery makes for a steep forecast.
+  var survey = samples.survey()
+  survey.test.recovery = readings([(240, 16)])
+  survey.dry_season.drop_m = 15
+  assessment = assess(survey, [Pump { ..samples.pump(), flow_l_min: 30 }])
+  expect assessment.lowest_level_m == 38.86
+  expect objections(assessment) == [:draws_below_inflow(none)]
+}
+
 // Each mishap alone leads to its verdict. One that spoils the test hides those that only it shows.
 table Mishap         | is_final: Bool | spoils_test: Bool | needs_test: Bool {
   short_test         | false          | true              | false
   unsteady_rate      | false          | true              | false
   poor_recovery      | true           | false             | true
-  mild_drought       | true           | false             | true
+  mild_drought       | true           | false             | false
   drought            | true           | false             | false
   bacteria           | false          | false             | false
   fluoride           | true           | false             | false
   no_chloride_result | false          | false             | false
   acid               | true           | false             | false
   salt               | true           | false             | false
-  short_reach        | true           | false             | true
+  modest_reach       | true           | false             | true
+  short_reach        | true           | false             | false
   weak_pump          | true           | false             | false
 }
 
@@ -256,6 +313,7 @@ test "every mix of mishaps gets the verdict of the worst one that can be seen" {
       :no_chloride_result => survey.water.results.truncate(3)
       :acid => survey.water.results[2].value = 5
       :salt => survey.water.results.push(water.Result { test: "chloride_mg_l", value: 201 })
+      :modest_reach => design.max_depth_m = 20
       :short_reach => design.max_depth_m = 15
       :weak_pump => design.flow_l_min = 5
     }
@@ -309,7 +367,7 @@ test "however odd the readings, an approved intake is below the end-of-season re
   for planned in installations { expect rest + season.drop_m + 2 < planned.intake_m <= 45.5 }
 }
 
-test "however odd its readings, a flawed test is repeated unless they add up to a dry hole" (
+test "however odd its readings, a flawed test is repeated unless they rule the pump out" (
   rest: Level,
   drop: Level,
   rates: Rates,
@@ -327,16 +385,23 @@ test "however odd its readings, a flawed test is repeated unless they add up to 
     }
   })
 
-  // The village needs 10 L/min, and the inflow is at 35 m. Multiplying through avoids rounding.
+  // The village needs 10 L/min, the pump draws 16, and the inflow is at 35 m. Multiplying through
+  // avoids rounding.
   var drawdown = 0, fastest = 1000
   for reading in in_order(pumping, rest) {
     drawdown = max(drawdown, reading.level_m.units - rest.units)
   }
 
   for rate in rates { fastest = max(fastest, rate.units) }
-  if (rest.units + drop.units) * fastest + drawdown * 1000 > 35_000 * fastest {
+  room = (35_000 - rest.units - drop.units) * fastest
+  expect assessment.findings.has(:runs_dry(none)) == (drawdown * 1000 > room)
+  if drawdown * min(1600, fastest) > room {
     expect assessment.verdict == :unsuitable
     expect objections(assessment) == [:draws_below_inflow(none)]
+  } else if rest + drop > 28.698 {
+    // Its cylinder has to go below the screen, where it takes more than 250 N to lift this far.
+    expect assessment.verdict == :unsuitable
+    expect objections(assessment) is [:cannot_install(:too_heavy(_, 250))]
   } else {
     expect assessment.verdict == :retest and objections(assessment) == [:no_forecast]
   }

@@ -142,8 +142,14 @@ test "a hole that was emptied by a much faster pump gets a retest" with scenario
 }
 
 // At 10 of the 16 L/min, the drawdown of 32 m would be 20 m.
-test "water that would be exactly at the inflow gets a retest" with scenarios {
-  expect_retest(emptied_at([15, 16], drop: 3), [too_short, went_below])
+test "water that would be exactly at the inflow only rules out the faster pumps" with scenarios {
+  survey = emptied_at([15, 16], drop: 3)
+  expect_unsuitable(survey, [too_short, went_below])
+
+  gentle = example_pumps.replace("PVC pipe,16,", "PVC pipe,10,")
+  with_files(json.encode(survey), gentle, () => {
+    expect run_command("s p").stdout.starts_with("Verdict: retest\n")
+  })
 }
 
 test "water that would be a millimetre below the inflow is unsuitable" with scenarios {

@@ -59,6 +59,8 @@ pub fn PumpingTest.rate(self) -> Rate {
 }
 
 pub fn PumpingTest.fastest_rate(self) -> Rate {
+  claim @rates_l_min.has(result) and every rate in @rates_l_min { result >= rate }
+
   @rates_l_min.max() else panic("a test has at least one rate")
 }
 
