@@ -139,7 +139,6 @@ fn objection_at_best(survey: Survey, pump: Pump, level: Metres) -> Objection? {
   claim result is none | some(:draws_below_inflow(none) | :cannot_install(_))
 
   proof sum_shows_dry(survey, pump.flow_l_min)
-  proof fits_in_higher_water(survey, pump, level)
   at_best = forecast.best_case_level(survey.test, survey.dry_season, pump.flow_l_min)
   if max(at_best, level) > survey.borehole.main_inflow_m { return :draws_below_inflow(none) }
 
@@ -181,7 +180,6 @@ fn install(survey: Survey, pump: Pump, outlook: Outlook) -> Installation fails O
   lowest = max(at_village_rate, at_pump_rate)
   if lowest > survey.borehole.main_inflow_m { fail :draws_below_inflow(lowest) }
 
-  proof forecast_covers_sum(survey, pump.flow_l_min, at_pump_rate)
   proof fits_in_higher_water(survey, pump, lowest)
   installation.plan(pump, lowest, survey.borehole, survey.clearances) catch obstacle {
     fail :cannot_install(obstacle)
@@ -379,22 +377,6 @@ proof fn sum_shows_dry(survey: Survey, flow: Hundredths) {
   fastest = survey.test.fastest_rate().units
   prove (at_best > survey.borehole.main_inflow_m)
     == (deepest * min(flow.units, fastest) > room * fastest)
-  if room >= 0 {
-    prove (deepest * min(flow.units, fastest) > room * fastest)
-      == (deepest > room and deepest * flow.units > room * fastest)
-    prove every reading in survey.test.pumping {
-      (reading.level_m.units - rest) * flow.units <= deepest * flow.units
-    }
-
-    prove every rate in survey.test.rates_l_min { room * rate.units <= room * fastest }
-  }
-}
-
-// A forecast is never kinder than the sum.
-proof fn forecast_covers_sum(survey: Survey, flow: Hundredths, level: Metres) {
-  require forecast.allows_for(level, survey.test, survey.dry_season, flow)
-
-  claim if level <= survey.borehole.main_inflow_m { not is_shown_dry_at(survey, flow) }
 }
 
 proof fn fits_in_higher_water(survey: Survey, design: Pump, level: Metres) {
@@ -407,12 +389,6 @@ proof fn fits_in_higher_water(survey: Survey, design: Pump, level: Metres) {
         and installation.can_install(design, pipes, level, survey.borehole, survey.clearances) {
       fits_unpumped(survey, design)
     }
-  }
-
-  if level <= survey.borehole.main_inflow_m {
-    installation.shallower_water_is_easier(
-      design, at_rest, level, survey.borehole, survey.clearances,
-    )
   }
 }
 

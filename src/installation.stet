@@ -100,20 +100,6 @@ pub spec fn can_install(
     }
 }
 
-pub proof fn shallower_water_is_easier(
-  pump: Pump,
-  high: Depth,
-  low: Depth,
-  hole: Borehole,
-  gaps: Clearances,
-) {
-  require high <= low
-
-  claim every pipes: Int {
-    if can_install(pump, pipes, low, hole, gaps) { can_install(pump, pipes, high, hole, gaps) }
-  }
-}
-
 // The effort that the installer is given is the least whole number of newtons that works the pump.
 pub spec fn has_true_effort(planned: Installation) -> Bool {
   rods = planned.intake_m - planned.pump.cylinder_m
