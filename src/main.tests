@@ -324,6 +324,36 @@ test "a hole that was emptied at the slowest pump's rate is unsuitable" with sce
     """)
 }
 
+test "a centimetre left of a 4 cm drawdown is no poor recovery" with scenarios {
+  levels: List<Depth> = [12.02, 12.02, 12.02, 12.03, 12.03, 12.03, 12.03, 12.04, 12.04, 12.04]
+  survey = pumped([20.5, 20, 21], levels, recovered_to: 12.01)
+  with_files(json.encode(survey), example_pumps, () => {
+    expect run_command("s p").stdout.starts_with("Verdict: approve\n")
+  })
+}
+
+test "water that is 5 cm below rest has come back, and still sets the trend" with scenarios {
+  levels: List<Depth> = [12.06, 12.06, 12.07, 12.07, 12.08, 12.08, 12.09, 12.09, 12.1, 12.1]
+  expect_output(pumped([20.5, 20, 21], levels, recovered_to: 12.05), 0, """
+    Verdict: approve
+
+    The village needs 6000 L a day, or 10 L/min.
+    At that rate, the water is predicted to fall to 16.167 m.
+
+    Acceptable pumps:
+    - Lever with PVC pipe: 7 pipes of 2.85 m, intake at 20.65 m, lowest water 16.192 m, effort 135 N
+    - Deep lever with stainless pipe: 6 pipes of 3 m, intake at 18.4 m, lowest water 16.177 m, effort 74 N
+
+    Pumps not accepted:
+    - Lever with galvanised pipe: would corrode at pH 6.2; it needs at least 6.5
+    - Direct action: needs its intake at 18.4 m, and reaches 15 m
+
+    Advice:
+    - ph is 6.2, and should be at least 6.5 and at most 8.5
+
+    """)
+}
+
 table SurveySlip | from: Str            | to: Str               | message: Str {
   misspelled     | "other_litres"       | "other_liters"        | `"village": line 38: other_liters isn't allowed here. Did you mean other_litres?`
   no_margin      | `"below_water_m": 2` | `"below_water_m": 0`  | `"clearances.below_water_m": must be more than 0 and at most 2000`
