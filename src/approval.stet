@@ -452,6 +452,13 @@ pub fn assess(survey: Survey, pumps: PumpTable) -> Assessment {
     pumping_test.is_seen_not_back(survey.test, survey.criteria)
   }
 
+  // Nor over 5 cm or less, whatever share the survey asks for.
+  claim if result.findings.has(:poor_recovery) {
+    any reading in survey.test.recovery {
+      reading.minute >= survey.test.duration() and reading.level_m > survey.test.rest_level_m + 0.05
+    }
+  }
+
   // Nothing is turned down without a reason, and no pump goes missing.
   claim every rejection in result.rejections {
     pumps.has(rejection.pump) and rejection.objections.size > 0
