@@ -21,9 +21,8 @@ Question 8 is a case that can **approve a bad borehole**. It starts from the exa
    only steepens the trend. If the test's 4,800 L lower the aquifer by 0.5 m for good, the verdict is
    `approve`, at 24.7 m, though at that pace the village would reach the inflow in about a month.
    Carrying the loss on in a straight line would catch this, but would take any natural fall for it.
-10. **Should small differences in recovery be ignored?** They can make a good borehole `unsuitable`:
-    1 cm left of a 4 cm drawdown is poor recovery, and a natural fall of 0.3 m that is read a week
-    later is taken for a steep trend. A least difference, or a latest reading, would prevent that.
+10. **Should a late natural fall be ignored?** It can make a good borehole `unsuitable`: a fall of
+    0.3 m that is read a week later is taken for a steep trend. A latest reading would prevent that.
 12. **Should the report quote the worst of several failed results?** It quotes the first, so samples
     of 1 and 5,000 E. coli read as "is 1". The verdict is the same.
 

@@ -67,8 +67,10 @@ deepest that the intake may be. Leave a corrosion limit blank if the pump has no
 ## How it decides
 1. **The test** must last 240 minutes, and have 10 readings, with one from half to four fifths of the
    way through. Its slowest rate must be within 10% of its fastest, and enough for the village. The
-   level must fall, and then regain 80% of that in as long as it was pumped. A recovery reading at
-   minute 0 is accepted, but never shows that the water came back.
+   level must fall, and then regain 80% of that in as long as it was pumped. Water that is at most
+   0.05 m below the rest level has come back, whatever share the survey asks for, though what is left
+   still counts in the trend. A recovery reading at minute 0 is accepted, but never shows that the
+   water came back.
 
    No pumping reading may be below the main inflow, though one may be at it. A retest can clear that,
    and the predicted level and any poor recovery are still reported. The reason is left out if the
@@ -117,8 +119,8 @@ Proved, for each call of `assess` that returns:
 - Nothing is approved on a test with a pumping reading below the main inflow. That is given as a
   reason exactly when there is such a reading and the borehole isn't found to run dry.
 - Nothing is approved unless the last reading within the pumping's length of time was after minute
-  0, and had regained the survey's share of the drawdown. Poor recovery is only reported if a reading
-  at or after that time shows it.
+  0, and had regained the survey's share of the drawdown or was at most 0.05 m below rest. Poor
+  recovery is only reported if a reading at or after that time had done neither.
 - The level that is predicted for the village, or for an approved pump, is at least the rest level,
   the whole seasonal drop, and the test's deepest drawdown scaled to that rate. For an approval,
   neither is below the main inflow.

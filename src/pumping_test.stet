@@ -84,9 +84,10 @@ fn PumpingTest.has_steady_rate(self, criteria: Criteria) -> Bool {
   @rates_l_min.all(rate => (rate - slowest) * 100 <= rate * criteria.max_rate_spread_percent)
 }
 
-// The level is at rest, or has made up the required share of some pumping reading's drawdown.
+// The level is at most 5 cm below rest, or has made up the required share of some pumping reading's
+// drawdown.
 spec fn has_regained(test: PumpingTest, criteria: Criteria, level: Depth) -> Bool {
-  level <= test.rest_level_m or any pumped in test.pumping {
+  level.units <= test.rest_level_m.units + 50 or any pumped in test.pumping {
     regained = pumped.level_m.units - level.units
     drawdown = pumped.level_m.units - test.rest_level_m.units
     regained * 100 >= drawdown * criteria.min_recovery_percent
@@ -96,7 +97,8 @@ spec fn has_regained(test: PumpingTest, criteria: Criteria, level: Depth) -> Boo
 fn PumpingTest.is_back(self, reading: Reading, criteria: Criteria) -> Bool {
   claim result == has_regained(self, criteria, reading.level_m)
 
-  (reading.level_m - @rest_level_m) * 100 <= @drawdown() * (100 - criteria.min_recovery_percent)
+  left = reading.level_m - @rest_level_m
+  left <= 0.05 or left * 100 <= @drawdown() * (100 - criteria.min_recovery_percent)
 }
 
 // The reading is within as long as the pumping lasted, and no later one is.

@@ -93,11 +93,20 @@ test "coming back days later doesn't count as recovering" {
 
 test "the water has to regain the share that the survey asks for" {
   // Each per cent of the drawdown of 5 m is 5 cm.
-  min_recovery_percent: Percent = each(0, 50, 79, 81, 95, 100)
+  min_recovery_percent: Percent = each(0, 50, 79, 81, 95, 99)
   criteria = Criteria { min_recovery_percent }
   enough = Depth.units(17_000 - 50 * min_recovery_percent)
   expect with_recovery([(240, enough)]).has_recovered(criteria)
   expect not with_recovery([(240, enough + 0.001)]).has_recovered(criteria)
+}
+
+test "water within 5 cm of rest has come back, even if the survey asks for all of it" {
+  criteria = Criteria { min_recovery_percent: 100 }
+  expect with_recovery([(240, each(12, 12.001, 12.05))]).has_recovered(criteria)
+  expect not with_recovery([(240, 12.051)]).has_recovered(criteria)
+
+  // It still has to be seen in time.
+  expect with_recovery([(each(0, 240.01), 12.05)]).flaws(criteria) == [:unclear_recovery]
 }
 
 test "water that came back and then fell again in time hasn't recovered" {
