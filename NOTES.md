@@ -1,30 +1,7 @@
 # Notes
 
 ## Open questions
-SPEC.md is a short brief, so these were decided without the owner. A hydrogeologist should confirm
-them before the verdicts are relied on.
-
-1. **What makes a test adequate?** The brief gives no figures. The defaults in README.md are ours,
-   come from no national standard, and can be set in each survey.
-2. **Is there approval for anything but drinking?** We assume not: `approve` always means drinking.
-3. **Does a failed water test mean `retest` or `unsuitable`?** `unsuitable`, unless its limit is
-   marked curable, as one for bacteria might be. A missing one means `retest`.
-4. **Who says which water tests are required, and how far the water falls in the dry season?** The
-   survey does. No limits and no regional figures are built in. So water with 5,000 mg/L of chloride
-   is approved, with a pump that withstands it, unless the survey sets a limit. The example doesn't.
-5. **May a pump draw faster than the borehole was tested?** We say no, and ask for a retest, since
-   drawdown can grow faster than the rate does.
-
-Question 8 is a case that can **approve a bad borehole**. It starts from the example survey.
-
-8. **Should water that never quite comes back be read as an aquifer that is running out?** Today it
-   only steepens the trend. If the test's 4,800 L lower the aquifer by 0.5 m for good, the verdict is
-   `approve`, at 24.7 m, though at that pace the village would reach the inflow in about a month.
-   Carrying the loss on in a straight line would catch this, but would take any natural fall for it.
-10. **Should a late natural fall be ignored?** It can make a good borehole `unsuitable`: a fall of
-    0.3 m that is read a week later is taken for a steep trend. A latest reading would prevent that.
-12. **Should the report quote the worst of several failed results?** It quotes the first, so samples
-    of 1 and 5,000 E. coli read as "is 1". The verdict is the same.
+None.
 
 ## Rules that must always hold
 1. An approved intake lies below the predicted lowest water level by at least the supplied margin.
@@ -46,6 +23,15 @@ Question 8 is a case that can **approve a bad borehole**. It starts from the exa
 13. Trying a pump that has no forecast of its own never changes an approved installation.
 
 ## Other rules
+- The defaults for an adequate test are ours, and come from no national standard.
+- `approve` always means approval for drinking. There is none for any other use.
+- A failed required water test means `unsuitable`, unless its limit is marked curable, as one for
+  bacteria might be. That, or a missing one, means `retest`.
+- The survey alone says which water tests are required, and how far the water falls in the dry
+  season. No limits and no regional figures are built in. So water with 5,000 mg/L of chloride is
+  approved, with a pump that withstands it, unless the survey sets a limit. The example doesn't.
+- A pump that is faster than the test needs a retest, unless it is ruled out, since drawdown can grow
+  faster than the rate does.
 - Only an approval lists acceptable pumps and depths. The other verdicts give reasons alone.
 - A flawed test's readings make a borehole `unsuitable` only by the sum for a dry borehole, at the
   village's rate or the pumps', and never for poor recovery. The sum uses the village's rate as it is
@@ -64,6 +50,8 @@ Question 8 is a case that can **approve a bad borehole**. It starts from the exa
 - The recovery's trend comes from two readings: the last within the pumping's length of time, and
   the last of all. One at minute 0 shows no trend. A day's run that is shorter than the test still
   gets all of the test's drawdown, scaled to its rate.
+- Water that never quite comes back only steepens the trend, and the loss isn't carried on in a
+  straight line. The last reading counts however late it is, even if it shows a natural fall.
 - Recovery is judged by the last reading within the pumping's length of time, so water that came back
   and fell again by then hasn't recovered.
 - The borehole is credited with the slowest rate that was measured, except in the sum for a dry

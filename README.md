@@ -45,8 +45,8 @@ pub fn pipes_to_order(survey: Survey, pumps: PumpTable) -> List<Text> {
 **Measure every depth down from where the pump's first pipe will hang.** If the readings were taken
 from the ground, add the height of the pump stand. **Give levels, and not drawdowns, and keep
 measuring the rate until the pump stops.** Either mistake can get a poor borehole approved. A survey
-is refused if any pumping or recovery reading is more than 0.5 m above the rest level, which catches
-most drawdowns.
+is refused if any pumping or recovery reading is more than 0.5 m above the rest level, as drawdowns
+often are.
 
 The survey is JSON. Start from [examples/survey.json](examples/survey.json), which has every field.
 
@@ -79,8 +79,7 @@ deepest that the intake may be. Leave a corrosion limit blank if the pump has no
    each day's water in one run, every day of the season. That drawdown is the test's, carried on
    along the steepest trend in its late pumping or its recovery (the Cooper-Jacob method), and scaled
    to the rate. It is worked out for the village's rate and for each pump's, and must not be below
-   the main water strike. It can't foresee a neighbour's pumping, or a boundary that the test never
-   reached, and it is too hopeful about a small, closed aquifer that is being emptied.
+   the main water strike.
 3. **The water** must have a result for each required test, and every such result must pass.
 4. **A pump** must be fast enough for the village, and no faster than the test. It gets the fewest
    whole pipes that put its intake below its lowest level by the margin, clear of the bottom, with
@@ -108,6 +107,15 @@ approved, but it can still be ruled out, by these steps in order:
 With no pump left, the verdict is `unsuitable`. A `retest` means that some pump may fit, and not that
 it will. The sum never changes the answer for the village, or a pump, that has its own forecast.
 
+## What it can't tell
+- **Readings can't tell a natural fall from an aquifer that is running out.** Either steepens the
+  trend. So a small, closed aquifer can be approved though the village would soon empty it, and a
+  natural fall that is read a week later can make a good borehole `unsuitable`.
+- **A test pump that sucks air above the inflow isn't noticed.** The level holds at its intake, and
+  the listed rates are believed.
+- **Drawdowns can pass for levels if the rest level is shallow,** since none is then far above it.
+- The forecast can't foresee a neighbour's pumping, or a boundary that the test never reached.
+
 ## What is proved, and what is tested
 Proved, for each call of `assess` that returns:
 - An approved intake is below the predicted lowest level by at least the margin.
@@ -132,7 +140,7 @@ Proved, for each call of `assess` that returns:
 - The verdict is `unsuitable` exactly when the borehole is ruled out, or every pump is. A borehole is
   ruled out by running dry, by poor recovery in an adequate test, or by a failed required water test
   that isn't curable. A pump is ruled out by being too slow, by a result beyond its corrosion limits,
-  by its own forecast if that leaves it no place to work, or else by the two steps above.
+  by its own forecast if that leaves it no place to work, or, if it has none, by the two steps above.
   Whatever is neither approved nor ruled out gets `retest`.
 - A borehole whose readings show, by the sum above, that it runs dry is always `unsuitable`. A flawed
   or slow test gives no predicted level, and has running dry among the borehole's reasons only when
