@@ -21,6 +21,10 @@ None.
 12. Nobody is sent to retest unless some pump could be installed with the water at the rest level
     plus the seasonal drop.
 13. Trying a pump that has no forecast of its own never changes an approved installation.
+14. A pump's capacity is never a guess. With that many people in the survey, the usual report approves
+    that pump with the very same installation, and with one more, it doesn't.
+15. Nobody is counted as served on an inadequate test, or with a failed or missing required water test.
+16. `--capacity` never changes the usual report, or the exit code.
 
 ## Other rules
 - The defaults for an adequate test are ours, and come from no national standard.
@@ -32,7 +36,13 @@ None.
   approved, with a pump that withstands it, unless the survey sets a limit. The example doesn't.
 - A pump that is faster than the test needs a retest, unless it is ruled out, since drawdown can grow
   faster than the rate does.
-- Only an approval lists acceptable pumps and depths. The other verdicts give reasons alone.
+- In the usual report, only an approval lists acceptable pumps and depths. The other verdicts give
+  reasons alone. `--capacity` gives each pump's installation for its own capacity, whatever the verdict.
+- If rounding lets two counts each pass while the next fails, a capacity may be either. But it is at
+  least the village's own size if that passes, and less than it if not.
+- Longer hours aren't tried if even a village of 1 has a reason against it, though they might cure a
+  test that was too slow for the other litres alone.
+- Counts of people are printed without commas.
 - A flawed test's readings make a borehole `unsuitable` only by the sum for a dry borehole, at the
   village's rate or the pumps', and never for poor recovery. The sum uses the village's rate as it is
   reported, rounded up to 0.01 L/min, and is not itself rounded. One deep pumping reading is enough,
