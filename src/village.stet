@@ -2,7 +2,9 @@
 import json { Json }
 import ./units { Hundredths, Tenths }
 
-pub type People = Int where 1 <= it <= 1_000_000
+pub const max_people = 1_000_000
+
+pub type People = Int where 1 <= it <= max_people
 pub type Ration = Tenths where 0 < it <= 10_000
 pub type Litres = Tenths where 0 <= it <= 100_000_000
 pub type Hours = Tenths where 0 < it <= 24
