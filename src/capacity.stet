@@ -1,13 +1,34 @@
 // How many people a borehole can serve. It has no rules of its own: each figure is found by asking
 // `assess` about the same survey with another village.
-import ./approval { Objection }
+import ./approval { Finding, Objection }
 import ./installation { Installation }
-import ./pump { Pump }
+import ./pump { Pump, PumpTable }
 import ./survey { Survey }
 import ./village { People, Village, max_people }
 
 // A number of people, where 0 is nobody.
 pub type Count = Int where 0 <= it <= max_people
+
+pub data Capacity { served: Served, details: CapacityDetails }
+
+// The largest capacity of any pump. If no pump serves anyone, it goes by a village of 1's verdict.
+pub type Served = people(People) | unknown_until_retest | nobody
+
+// Nothing is counted if even a village of 1 has a reason against it. `barred` holds the first.
+pub type CapacityDetails = barred(Finding) | counted(Counts)
+
+pub data Counts {
+  borehole: BoreholeCapacity,
+  // Every pump, largest capacity first, with ties in the table's order.
+  pumps: List<PumpCapacity>,
+}
+
+pub data BoreholeCapacity {
+  // The most people for whom there would be no finding, whether or not a pump suits.
+  people: Count,
+  // The first finding with one more person. There is none where the count stops.
+  next_finding: Finding?,
+}
 
 pub data PumpCapacity {
   pump: Pump,
@@ -59,5 +80,31 @@ fn pump_capacity(survey: Survey, design: Pump) -> PumpCapacity {
     } else {
       none
     },
+  }
+}
+
+fn first_finding(survey: Survey, pumps: PumpTable, people: People) -> Finding? {
+  approval.assess(with_people(survey, people), pumps).findings.first()
+}
+
+fn borehole_capacity(survey: Survey, pumps: PumpTable) -> BoreholeCapacity {
+  people = most_people(survey.village.people, tried => first_finding(survey, pumps, tried) is none)
+  BoreholeCapacity {
+    people,
+    next_finding: if people < max_people { first_finding(survey, pumps, people + 1) } else { none },
+  }
+}
+
+pub fn measure(survey: Survey, pumps: PumpTable) -> Capacity {
+  for_one = approval.assess(with_people(survey, 1), pumps)
+  unserved: Served = if for_one.verdict is :retest { :unknown_until_retest } else { :nobody }
+  if for_one.findings.first() is some(finding) {
+    return Capacity { served: unserved, details: :barred(finding) }
+  }
+
+  ranked = pumps.map(design => pump_capacity(survey, design)).sorted_by(each => -each.people)
+  Capacity {
+    served: if ranked[0].people > 0 { :people(ranked[0].people) } else { unserved },
+    details: :counted(Counts { borehole: borehole_capacity(survey, pumps), pumps: ranked }),
   }
 }

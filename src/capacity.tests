@@ -1,4 +1,5 @@
-import ./samples
+import ./samples { readings, water_with }
+import ./units
 
 test "a count is found anywhere from nobody to the most that a survey takes" {
   most = each(0, 1, 2, 249, 250, 251, 999_999, 1_000_000)
@@ -40,4 +41,81 @@ test "a pump that serves nobody has no installation, and gives its first objecti
     installation: none,
     next_objection: :faster_than_test,
   }
+}
+
+fn counts_for(survey: Survey, pumps: PumpTable = [samples.pump()]) -> Counts {
+  :counted(counts) = measure(survey, pumps).details else panic("a village of 1 has no finding")
+  counts
+}
+
+test "the best pump sets the capacity, and ties keep the table's order" {
+  flows: List<(Text, units.Rate)> = [("e", 30), ("d", 12), ("c", 16), ("b", 25), ("a", 16)]
+  pumps = flows.map(((name, flow_l_min)) => Pump { ..samples.pump(), name, flow_l_min })
+  expect measure(samples.survey(), pumps).served == :people(400)
+  expect counts_for(samples.survey(), pumps).pumps.map(each => "{each.pump.name} {each.people}")
+    == ["c 400", "a 400", "d 300", "e 0", "b 0"]
+}
+
+test "the borehole alone is limited by the test's rate, or by running dry" {
+  var survey = samples.survey()
+  expect counts_for(survey).borehole
+    == BoreholeCapacity { people: 500, next_finding: :tested_too_slowly }
+
+  // At the rate for 250, the drawdown is 3.202 m.
+  survey.dry_season.drop_m = 19.798
+  expect counts_for(survey).borehole
+    is BoreholeCapacity { people: 250, next_finding: some(:runs_dry(_)) }
+}
+
+test "if no pump serves anyone, a village of 1's verdict says whether a retest may help" {
+  // The village as it stands is too large for either pump.
+  survey = with_people(samples.survey(), 2000)
+  fast = Pump { ..samples.pump(), flow_l_min: 30 }
+  short = Pump { ..samples.pump(), max_depth_m: 15 }
+  expect measure(survey, [fast]) is Capacity { served: :unknown_until_retest, details: :counted(_) }
+  expect measure(survey, [short]) is Capacity { served: :nobody, details: :counted(_) }
+}
+
+fn expect_barred(served: Served, finding: Finding, change: fn(edit Survey)) {
+  var survey = samples.survey()
+  change(edit survey)
+  expect measure(survey, [samples.pump()]) == Capacity { served, details: :barred(finding) }
+}
+
+test "nothing is counted if even a village of 1 has a reason against it" {
+  expect_barred(:unknown_until_retest, :flawed_test(:too_short), survey => {
+    survey.criteria.min_minutes = 360
+    survey.water = water_with([])
+  })
+
+  expect_barred(:nobody, :flawed_test(:too_short), survey => {
+    survey.criteria.min_minutes = 360
+    survey.water.results[1].value = 9
+  })
+
+  expect_barred(:nobody, :poor_recovery, survey => survey.test.recovery = readings([(240, 13.1)]))
+  expect_barred(:nobody, :tested_too_slowly, survey => survey.village.other_litres = 12_000)
+}
+
+test "a count stops at a million people, with nothing said of one more" {
+  var survey = samples.survey()
+  survey.test.rates_l_min = [200]
+  survey.village.litres_per_person = 0.1
+  counts = counts_for(survey, [Pump { ..samples.pump(), flow_l_min: 200 }])
+  expect counts.borehole == BoreholeCapacity { people: 1_000_000, next_finding: none }
+  expect counts.pumps
+    is [PumpCapacity { people: 1_000_000, installation: some(_), next_objection: none, .. }]
+}
+
+test "the largest village that a survey takes gets an answer" {
+  village = Village {
+    people: 1_000_000,
+    litres_per_person: 10_000,
+    other_litres: each(0, 100_000_000),
+    pumping_hours: each(0.1, 24),
+  }
+
+  served = measure(Survey { ..samples.survey(), village }, [samples.pump()]).served
+  expect served
+    == if village.other_litres == 0 and village.pumping_hours == 24 { :people(2) } else { :nobody }
 }
