@@ -4,7 +4,7 @@ import ./approval { Finding, Objection }
 import ./installation { Installation }
 import ./pump { Pump, PumpTable }
 import ./survey { Survey }
-import ./village { People, Village, max_people }
+import ./village { Hours, People, Village, max_people }
 
 // A number of people, where 0 is nobody.
 pub type Count = Int where 0 <= it <= max_people
@@ -19,6 +19,7 @@ pub type CapacityDetails = barred(Finding) | counted(Counts)
 
 pub data Counts {
   borehole: BoreholeCapacity,
+  longer_hours: LongerHours,
   // Every pump, largest capacity first, with ties in the table's order.
   pumps: List<PumpCapacity>,
 }
@@ -29,6 +30,10 @@ pub data BoreholeCapacity {
   // The first finding with one more person. There is none where the count stops.
   next_finding: Finding?,
 }
+
+// The fewest hours a day, above the survey's, with which the whole village would be approved. They
+// aren't needed if it is approved as it stands.
+pub type LongerHours = not_needed | enough(Hours) | no_help
 
 pub data PumpCapacity {
   pump: Pump,
@@ -42,6 +47,10 @@ pub data PumpCapacity {
 
 fn with_people(survey: Survey, people: People) -> Survey {
   Survey { ..survey, village: Village { ..survey.village, people } }
+}
+
+fn with_hours(survey: Survey, pumping_hours: Hours) -> Survey {
+  Survey { ..survey, village: Village { ..survey.village, pumping_hours } }
 }
 
 // Finds a count that passes while the next fails. More people never help, except by rounding. The
@@ -95,6 +104,22 @@ fn borehole_capacity(survey: Survey, pumps: PumpTable) -> BoreholeCapacity {
   }
 }
 
+// Every tenth is tried in turn, since longer hours can hurt: with a steep trend, a slower and
+// longer run takes the water lower.
+fn longer_hours(survey: Survey, pumps: PumpTable) -> LongerHours {
+  if approval.assess(survey, pumps).verdict is :approve(_) { return :not_needed }
+
+  var hours = survey.village.pumping_hours
+  while hours < 24 {
+    hours += 0.1
+    if approval.assess(with_hours(survey, hours), pumps).verdict is :approve(_) {
+      return :enough(hours)
+    }
+  }
+
+  :no_help
+}
+
 pub fn measure(survey: Survey, pumps: PumpTable) -> Capacity {
   for_one = approval.assess(with_people(survey, 1), pumps)
   unserved: Served = if for_one.verdict is :retest { :unknown_until_retest } else { :nobody }
@@ -105,6 +130,10 @@ pub fn measure(survey: Survey, pumps: PumpTable) -> Capacity {
   ranked = pumps.map(design => pump_capacity(survey, design)).sorted_by(each => -each.people)
   Capacity {
     served: if ranked[0].people > 0 { :people(ranked[0].people) } else { unserved },
-    details: :counted(Counts { borehole: borehole_capacity(survey, pumps), pumps: ranked }),
+    details: :counted(Counts {
+      borehole: borehole_capacity(survey, pumps),
+      longer_hours: longer_hours(survey, pumps),
+      pumps: ranked,
+    }),
   }
 }

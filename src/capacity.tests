@@ -119,3 +119,41 @@ test "the largest village that a survey takes gets an answer" {
   expect served
     == if village.other_litres == 0 and village.pumping_hours == 24 { :people(2) } else { :nobody }
 }
+
+test "longer hours are the fewest tenths that get the village approved, up to 24" {
+  // The pump lifts water for 4 people in each tenth of an hour.
+  cases: List<(People, LongerHours)> = [
+    (400, :not_needed),
+    (401, :enough(10.1)),
+    (404, :enough(10.1)),
+    (405, :enough(10.2)),
+    (960, :enough(24)),
+    (961, :no_help),
+  ]
+
+  for (people, hours) in cases {
+    expect counts_for(with_people(samples.survey(), people)).longer_hours == hours
+  }
+
+  expect counts_for(with_hours(with_people(samples.survey(), 961), 24)).longer_hours == :no_help
+}
+
+// The level only falls in the last quarter of the test, which makes for a very steep trend.
+fn steepening_survey() -> Survey {
+  var survey = samples.survey()
+  for edit reading in survey.test.pumping { reading.level_m = 12 }
+  survey.test.pumping[9].level_m = 13
+  survey.test.recovery = readings([(60, 12)])
+  survey.dry_season.days = 1
+  survey
+}
+
+test "the fewest hours are found, though some longer ones would run the borehole dry" {
+  var survey = steepening_survey()
+  survey.village = Village { people: 160, litres_per_person: 24, pumping_hours: 3 }
+  survey.dry_season.drop_m = 22
+  pumps: PumpTable = [Pump { ..samples.pump(), max_effort_n: 400 }]
+  expect counts_for(survey, pumps).longer_hours == :enough(4)
+  expect approval.assess(with_hours(survey, each(4.5, 12)), pumps).findings is [:runs_dry(_)]
+  expect approval.assess(with_hours(survey, 24), pumps).verdict is :approve(_)
+}
