@@ -1,6 +1,7 @@
-// Puts an assessment into words for the technician.
+// Puts an assessment, or a capacity, into words for the technician.
 import printf
 import ./approval { Assessment, Finding, Objection }
+import ./capacity { Capacity, Count, Counts, PumpCapacity }
 import ./installation { Installation, Obstacle }
 import ./pump { Corrosion }
 import ./pumping_test { Criteria, Flaw }
@@ -25,7 +26,12 @@ pub fn text(survey: Survey, assessment: Assessment) -> Text {
 
   out.add(section("Reasons", assessment.findings.map(each => finding_text(each, survey))))
   if assessment.verdict is :approve(installations) {
-    out.add(section("Acceptable pumps", installations.map(each => installation_text(each))))
+    out.add(
+      section(
+        "Acceptable pumps",
+        installations.map(each => "{each.pump.name}: {installation_text(each)}"),
+      )
+    )
   }
 
   objections = assessment.rejections.flat_map(rejection => {
@@ -39,16 +45,69 @@ pub fn text(survey: Survey, assessment: Assessment) -> Text {
   out
 }
 
-// The lines hold names from the input files, which mustn't be able to forge a line of their own.
-fn section(title: Str, lines: [Text]) -> Text {
-  if lines.is_empty() { return "" }
-  "\n{title}:\n" + lines.map(line => "- {printf.replace_control_chars(line)}\n").join("")
+// What follows the usual report, starting with an empty line.
+pub fn capacity_text(survey: Survey, found: Capacity) -> Text {
+  served = match found.served {
+    :people(people) => people_text(people)
+    :unknown_until_retest => "unknown until a retest"
+    :nobody => "nobody"
+  }
+
+  match found.details {
+    :barred(finding) =>
+      "\n" + line("Capacity: {served}{with_one_more(0, finding_text(finding, survey))}")
+    :counted(counts) => "\n" + line("Capacity: {served}") + counts_text(counts, survey)
+  }
+}
+
+fn counts_text(counts: Counts, survey: Survey) -> Text {
+  alone = counts.borehole
+  limit = with_one_more(alone.people, alone.next_finding.map(each => finding_text(each, survey)))
+  hours = match counts.longer_hours {
+    :not_needed => ""
+    :enough(fewest) => {
+      unit = if fewest == 1 { "hour" } else { "hours" }
+      line("The whole village could be served by pumping {number(fewest)} {unit} a day.")
+    }
+    :no_help => line("Longer hours wouldn't serve the whole village.")
+  }
+
+  line("The borehole alone would allow {people_text(alone.people)}{limit}.")
+    + hours
+    + section("Capacity of each pump", counts.pumps.map(each => pump_capacity_text(each, survey)))
+}
+
+fn pump_capacity_text(found: PumpCapacity, survey: Survey) -> Text {
+  var out = "{found.pump.name}: {people_text(found.people)}"
+  if found.installation is some(planned) { out.add(", {installation_text(planned)}") }
+  objection = found.next_objection.map(each => objection_text(each, found.pump.flow_l_min, survey))
+  out + with_one_more(found.people, objection)
+}
+
+fn people_text(people: Count) -> Text {
+  match people {
+    0 => "nobody"
+    1 => "1 person"
+    else => "{people} people"
+  }
+}
+
+fn with_one_more(people: Count, reason: Text?) -> Text {
+  if reason is some(words) { " (with {people + 1}: {words})" } else { "" }
+}
+
+// A line holds names from the input files, which mustn't be able to forge a line of their own.
+fn line(words: Str) -> Text { "{printf.replace_control_chars(words)}\n" }
+
+fn section(title: Str, items: [Text]) -> Text {
+  if items.is_empty() { return "" }
+  "\n{title}:\n" + items.map(item => line("- {item}")).join("")
 }
 
 fn number<D: Decimal>(value: D) -> Text { value.text().without_trailing_zeros() }
 
 fn installation_text(planned: Installation) -> Text {
-  "{planned.pump.name}: {planned.pipes.with_noun("pipe", "pipes")} of {number(planned.pump.pipe_m)} m, "
+  "{planned.pipes.with_noun("pipe", "pipes")} of {number(planned.pump.pipe_m)} m, "
     + "intake at {number(planned.intake_m)} m, lowest water {number(planned.lowest_level_m)} m, "
     + "effort {planned.effort_n} N"
 }

@@ -130,3 +130,55 @@ test "depths are printed to the millimetre" {
     "- Lever: 1 pipe of 23.001 m, intake at 23.503 m, lowest water 20.668 m, effort 167 N\n"
   )
 }
+
+fn capacity_report_on(survey: Survey, pumps: PumpTable = [samples.pump()]) -> Text {
+  capacity_text(survey, capacity.measure(survey, pumps))
+}
+
+test "a count of a million has no commas, and no brackets" {
+  var survey = samples.survey()
+  survey.test.rates_l_min = [200]
+  survey.village.litres_per_person = 0.1
+  fast = Pump { ..samples.pump(), name: "Fast", flow_l_min: 200 }
+  lines = capacity_report_on(survey, [samples.pump(), fast]).lines()
+  expect lines[1] == "Capacity: 1000000 people"
+  expect lines[2] == "The borehole alone would allow 1000000 people."
+  expect lines[5].starts_with("- Fast: 1000000 people, 8 pipes") and lines[5].ends_with(" N")
+  expect lines[6].starts_with("- Lever: 96000 people, 7 pipes")
+  expect lines[6].ends_with(" N (with 96001: gives 16 L/min, less than the village needs)")
+}
+
+test "only exactly one hour is singular" {
+  // The pump lifts water for 4 people in each tenth of an hour.
+  (people, hours) = each((36, "0.9 hours"), (40, "1 hour"), (44, "1.1 hours"))
+  var survey = samples.survey()
+  survey.village.people = people
+  survey.village.pumping_hours = 0.5
+  expect capacity_report_on(survey)
+    .contains("\nThe whole village could be served by pumping {hours} a day.\n")
+}
+
+test "a capacity that waits on a faster test still says what the borehole allows" {
+  var survey = samples.survey()
+  survey.test.rates_l_min = [15]
+  survey.village.litres_per_person = 9000
+  expect capacity_report_on(survey) == """
+
+    Capacity: unknown until a retest
+    The borehole alone would allow 1 person (with 2: the test pumped 15 L/min, less than the village needs).
+    Longer hours wouldn't serve the whole village.
+
+    Capacity of each pump:
+    - Lever: nobody (with 1: draws 16 L/min, but the test only pumped 15)
+
+    """
+}
+
+test "no name can forge a line of the capacity" {
+  var survey = samples.survey()
+  forged = Pump { ..samples.pump(), name: "x\nCapacity: 9 people" }
+  expect not capacity_report_on(survey, [forged]).contains("\nCapacity: 9")
+
+  survey.water.limits.push(water.Limit { test: "x\nCapacity: 9 people", min: none, max: 1 })
+  expect not capacity_report_on(survey).contains("\nCapacity: 9")
+}
