@@ -1,4 +1,4 @@
-// borehole SURVEY PUMPS
+// borehole [--capacity] SURVEY PUMPS
 //
 // Reads a survey and a pump table, and prints the verdict.
 
@@ -10,6 +10,7 @@ import io
 import json
 import system
 import ./approval
+import ./capacity
 import ./pump { Pump, PumpTable }
 import ./report
 import ./survey { Survey }
@@ -19,6 +20,7 @@ import ./survey { Survey }
 data Options {
   survey: cli.File,  // the technician's survey, in JSON
   pumps: cli.File,   // the table of pump designs, in CSV
+  capacity: Bool,    // also say how many people can be served, by each pump or with longer hours
 }
 
 Options is cli.Cli { survey as "SURVEY", pumps as "PUMPS" }
@@ -58,7 +60,12 @@ fn main() -> u8 {
   }
 
   assessment = approval.assess(survey, pumps)
-  io.write_stdout(report.text(survey, assessment)) catch e {
+  var out = report.text(survey, assessment)
+  if options.capacity {
+    out.add(report.capacity_text(survey, capacity.measure(survey, pumps)))
+  }
+
+  io.write_stdout(out) catch e {
     return io.report(3, "borehole: the report is incomplete: {e}")
   }
 

@@ -3,6 +3,7 @@ import server/scenarios { CommandResult, run_command }
 import ./pumping_test { Rates }
 import ./samples { readings }
 import ./units { Depth, Minutes }
+import ./village
 
 const example_survey: Str = embed "../examples/survey.json"
 const example_pumps: Str = embed "../examples/pumps.csv"
@@ -404,5 +405,165 @@ test "a missing file or operand is refused" with scenarios {
   with_files(example_survey, example_pumps, () => {
     expect run_command(each("x p", "s x")) == refused(`"x": no such file or folder`)
     expect run_command("s").exit_code == 2
+  })
+}
+
+// Checks that the option adds an empty line and this to the usual report, and changes nothing else.
+fn expect_capacity(survey: Survey, exit_code: u8, added: Str, pumps: Str = example_pumps) {
+  with_files(json.encode(survey), pumps, () => {
+    usual = run_command("s p")
+    expect usual.exit_code == exit_code
+    expect run_command("--capacity s p")
+      == CommandResult { ..usual, stdout: "{usual.stdout}\n{added}" }
+  })
+}
+
+fn example_with_people(people: village.People) -> Survey {
+  var survey = json.decode<Survey>(example_survey)
+  survey.village.people = people
+  survey
+}
+
+test "after an approval, the capacity shows how far the village may grow" with scenarios {
+  expect_capacity(example_with_people(250), 0, """
+    Capacity: 413 people
+    The borehole alone would allow 522 people (with 523: the test pumped 20 L/min, less than the village needs).
+
+    Capacity of each pump:
+    - Lever with PVC pipe: 413 people, 8 pipes of 2.85 m, intake at 23.5 m, lowest water 21.122 m, effort 170 N (with 414: gives 16 L/min, less than the village needs)
+    - Deep lever with stainless pipe: 304 people, 8 pipes of 3 m, intake at 24.4 m, lowest water 19.842 m, effort 93 N (with 305: gives 12 L/min, less than the village needs)
+    - Lever with galvanised pipe: nobody (with 1: would corrode at pH 6.2; it needs at least 6.5)
+    - Direct action: nobody (with 1: needs its intake at 24.4 m, and reaches 15 m)
+
+    """)
+}
+
+test "a village that is too large is told how many could be served, and how" with scenarios {
+  expect_capacity(example_with_people(450), 1, """
+    Capacity: 413 people
+    The borehole alone would allow 522 people (with 523: the test pumped 20 L/min, less than the village needs).
+    The whole village could be served by pumping 10.9 hours a day.
+
+    Capacity of each pump:
+    - Lever with PVC pipe: 413 people, 8 pipes of 2.85 m, intake at 23.5 m, lowest water 21.122 m, effort 170 N (with 414: gives 16 L/min, less than the village needs)
+    - Deep lever with stainless pipe: 304 people, 8 pipes of 3 m, intake at 24.4 m, lowest water 19.842 m, effort 93 N (with 305: gives 12 L/min, less than the village needs)
+    - Lever with galvanised pipe: nobody (with 1: would corrode at pH 6.2; it needs at least 6.5)
+    - Direct action: nobody (with 1: needs its intake at 24.4 m, and reaches 15 m)
+
+    """)
+}
+
+test "longer hours don't help where the pumps draw the water too low" with scenarios {
+  var survey = json.decode<Survey>(example_survey)
+  survey.dry_season.drop_m = 19.5
+  rows = example_pumps.lines()
+  pumps = "{rows[0]}\n{rows[1].replace(",250,", ",300,")}\n{rows[3]}\n"
+  expect_capacity(
+    survey,
+    1,
+    """
+      Capacity: 181 people
+      The borehole alone would allow 275 people (with 276: the water would fall below the main inflow at 35 m).
+      Longer hours wouldn't serve the whole village.
+
+      Capacity of each pump:
+      - Deep lever with stainless pipe: 181 people, 14 pipes of 3 m, intake at 42.4 m, lowest water 34.998 m, effort 164 N (with 182: would draw the water down to 35.001 m, below the main inflow)
+      - Lever with PVC pipe: nobody (with 1: would draw the water down to 35.547 m, below the main inflow)
+
+      """,
+    pumps,
+  )
+}
+
+test "a test that is too slow for the village still counts for fewer people" with scenarios {
+  var survey = example_with_people(400)
+  survey.test.rates_l_min = [13]
+  expect_capacity(survey, 1, """
+    Capacity: 304 people
+    The borehole alone would allow 331 people (with 332: the test pumped 13 L/min, less than the village needs).
+    The whole village could be served by pumping 13 hours a day.
+
+    Capacity of each pump:
+    - Deep lever with stainless pipe: 304 people, 8 pipes of 3 m, intake at 24.4 m, lowest water 21.91 m, effort 100 N (with 305: gives 12 L/min, less than the village needs)
+    - Lever with PVC pipe: nobody (with 1: draws 16 L/min, but the test only pumped 13)
+    - Lever with galvanised pipe: nobody (with 1: draws 15 L/min, but the test only pumped 13)
+    - Direct action: nobody (with 1: needs its intake at 21.4 m, and reaches 15 m)
+
+    """)
+}
+
+test "a missing water result leaves the capacity unknown" with scenarios {
+  var survey = json.decode<Survey>(example_survey)
+  survey.water.results.retain(each => each.test != "arsenic_mg_l")
+  expect_capacity(
+    survey,
+    1,
+    "Capacity: unknown until a retest (with 1: there is no result for arsenic_mg_l)\n",
+  )
+}
+
+test "unsafe water serves nobody" with scenarios {
+  var survey = json.decode<Survey>(example_survey)
+  survey.water.results[2].value = 3
+  expect_capacity(
+    survey,
+    1,
+    "Capacity: nobody (with 1: fluoride_mg_l is 3, and should be at most 1.5)\n",
+  )
+}
+
+test "the borehole's own capacity shows that a better pump would help" with scenarios {
+  rows = example_pumps.lines()
+  expect_capacity(
+    example_with_people(250),
+    1,
+    """
+      Capacity: nobody
+      The borehole alone would allow 522 people (with 523: the test pumped 20 L/min, less than the village needs).
+      Longer hours wouldn't serve the whole village.
+
+      Capacity of each pump:
+      - Direct action: nobody (with 1: needs its intake at 24.4 m, and reaches 15 m)
+
+      """,
+    pumps: "{rows[0]}\n{rows[4]}\n",
+  )
+}
+
+test "other litres stay as they are, and may leave water for one person" with scenarios {
+  var survey = example_with_people(10)
+  survey.village.other_litres = 9570
+  rows = example_pumps.lines()
+  pumps = "{rows[0]}\n{rows[3]}\n{rows[1]}\nAnother lever,16,3,0.7,90,45,50,0.6,4,80,250,,\n"
+  expect_capacity(
+    survey,
+    1,
+    """
+      Capacity: 1 person
+      The borehole alone would allow 110 people (with 111: the test pumped 20 L/min, less than the village needs).
+      The whole village could be served by pumping 10.2 hours a day.
+
+      Capacity of each pump:
+      - Lever with PVC pipe: 1 person, 8 pipes of 2.85 m, intake at 23.5 m, lowest water 21.123 m, effort 170 N (with 2: gives 16 L/min, less than the village needs)
+      - Another lever: 1 person, 8 pipes of 3 m, intake at 24.7 m, lowest water 21.123 m, effort 172 N (with 2: gives 16 L/min, less than the village needs)
+      - Deep lever with stainless pipe: nobody (with 1: gives 12 L/min, less than the village needs)
+
+      """,
+    pumps,
+  )
+}
+
+test "bad input is refused in the same way with --capacity" with scenarios {
+  slip = each(SurveySlip.all)
+  with_files(example_survey.replace(slip.from, slip.to), example_pumps, () => {
+    expect run_command("--capacity s p") == refused("s: {slip.message}")
+  })
+}
+
+test "--help explains --capacity" with scenarios {
+  with_files(example_survey, example_pumps, () => {
+    expect run_command("--help").stdout
+      .lines()
+      .any(line => line.contains("--capacity") and line.contains("how many people"))
   })
 }
