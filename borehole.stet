@@ -7,6 +7,7 @@ pub module
 
 import ./src/approval
 import ./src/borehole
+import ./src/capacity
 import ./src/forecast
 import ./src/installation
 import ./src/pump
@@ -18,6 +19,12 @@ import ./src/water
 
 // Returns the verdict on a survey, with each reason for it, and the pumps that suit it.
 pub fn assess(site: Survey, pumps: PumpTable) -> Assessment { approval.assess(site, pumps) }
+
+// Returns how many people the borehole and each pump can serve, and whether longer hours would
+// serve the whole village. An installation here is only for the number of people beside it.
+pub fn measure_capacity(site: Survey, pumps: PumpTable) -> Capacity {
+  capacity.measure(site, pumps)
+}
 
 // The survey. Read one with `json.decode_strict`, which refuses a misspelled field.
 pub type Survey = survey.Survey
@@ -66,6 +73,16 @@ pub type Rejection = approval.Rejection
 pub type Objection = approval.Objection
 pub type Obstacle = installation.Obstacle
 pub type Corrosion = pump.Corrosion
+
+// The capacity.
+pub type Capacity = capacity.Capacity
+pub type Served = capacity.Served
+pub type CapacityDetails = capacity.CapacityDetails
+pub type Counts = capacity.Counts
+pub type Count = capacity.Count
+pub type BoreholeCapacity = capacity.BoreholeCapacity
+pub type LongerHours = capacity.LongerHours
+pub type PumpCapacity = capacity.PumpCapacity
 
 // Units.
 pub type Tenths = units.Tenths

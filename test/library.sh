@@ -23,8 +23,14 @@ fn main() {
   pumps = PumpTable.of(csv.decode<Pump>(pumps_csv, ',')) else panic("the example is valid")
   :approve(installations) = borehole.assess(survey, pumps).verdict else return
   for planned in installations { Console.print("{planned.pump.name}: {planned.pipes}") }
+
+  found = borehole.measure_capacity(survey, pumps)
+  :counted(counts) = found.details else return
+  if found.served is :people(people) { Console.print("{people} of {counts.borehole.people}") }
+  for each in counts.pumps { Console.print("{each.people}") }
 }
 STET
 
 stet run > out
-printf '%s\n' 'Lever with PVC pipe: 8' 'Deep lever with stainless pipe: 8' | diff - out
+printf '%s\n' 'Lever with PVC pipe: 8' 'Deep lever with stainless pipe: 8' \
+  '413 of 522' 413 304 0 0 | diff - out
