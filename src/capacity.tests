@@ -1,5 +1,6 @@
 import ./samples { readings, water_with }
 import ./units
+import ./forecast
 
 test "a count is found anywhere from nobody to the most that a survey takes" {
   most = each(0, 1, 2, 249, 250, 251, 999_999, 1_000_000)
@@ -156,4 +157,82 @@ test "the fewest hours are found, though some longer ones would run the borehole
   expect counts_for(survey, pumps).longer_hours == :enough(4)
   expect approval.assess(with_hours(survey, each(4.5, 12)), pumps).findings is [:runs_dry(_)]
   expect approval.assess(with_hours(survey, 24), pumps).verdict is :approve(_)
+}
+
+// What the usual report says of one pump: its installation, or else its first objection.
+fn reported(usual: approval.Assessment, design: Pump) -> (Installation?, Objection?) {
+  approved: List<Installation> = if usual.verdict is :approve(all) { all } else { [] }
+  rejection = usual.rejections.first_where(each => each.pump == design)
+  (approved.first_where(each => each.pump == design), rejection.map(each => each.objections[0]))
+}
+
+// The ticket's words, by editing the survey again and again. No village here can pass 60 people.
+fn plain_capacity(survey: Survey, pumps: PumpTable) -> Capacity {
+  var edited = copy survey
+  reports = List.filled_by(61, at => {
+    edited.village.people = at + 1
+    approval.assess(edited, pumps)
+  })
+
+  var served: Served = if reports[0].verdict == :retest { :unknown_until_retest } else { :nobody }
+  if reports[0].findings.size > 0 {
+    return Capacity { served, details: :barred(reports[0].findings[0]) }
+  }
+
+  var ranked = List<PumpCapacity>()
+  for design in pumps {
+    people = (reports.find_last_where(usual => reported(usual, design).0 is not none) else -1) + 1
+    ranked.insert(ranked.count(other => other.people >= people), PumpCapacity {
+      pump: design,
+      people,
+      installation: if people == 0 { none } else { reported(reports[people - 1], design).0 },
+      next_objection: reported(reports[people], design).1,
+    })
+  }
+
+  if ranked[0].people > 0 { served = :people(ranked[0].people) }
+  allowed = (reports.find_last_where(usual => usual.findings.is_empty()) else -1) + 1
+  borehole = BoreholeCapacity { people: allowed, next_finding: reports[allowed].findings[0] }
+
+  edited.village.people = survey.village.people
+  var longer_hours: LongerHours = :no_help
+  for tenths in reverse survey.village.pumping_hours.units..=240 {
+    edited.village.pumping_hours = Hours.units(tenths)
+    if approval.assess(edited, pumps).verdict is not :approve(_) { continue }
+    longer_hours = if edited == survey { :not_needed } else { :enough(Hours.units(tenths)) }
+  }
+
+  Capacity { served, details: :counted(Counts { borehole, longer_hours, pumps: ranked }) }
+}
+
+type Small = Int where 0 <= it <= 20
+
+data Design { flow: Small, reach: Small, effort: Small }
+
+test "the capacity is what editing the survey again and again would find" (
+  people: Small,
+  other: Small,
+  hours: Small,
+  drop: Small,
+  is_steepening: Bool,
+  designs: [Design; 3],
+) {
+  var survey = if is_steepening { steepening_survey() } else { samples.survey() }
+  survey.dry_season = forecast.DrySeason { days: 5, drop_m: units.Depth.units(1100 * drop) }
+  survey.village = Village {
+    people: 1 + 3 * people,
+    litres_per_person: 300,
+    other_litres: village.Litres.units(2000 * other),
+    pumping_hours: Hours.units(150 - 7 * hours),
+  }
+
+  pumps = List.filled_by(3, at => Pump {
+    ..samples.pump(),
+    name: "{at}",
+    flow_l_min: units.Rate.units(200 + 100 * designs[at].flow),
+    max_depth_m: units.Depth.units(45_000 - 1500 * designs[at].reach),
+    max_effort_n: 320 - 10 * designs[at].effort,
+  })
+
+  expect measure(survey, pumps) == plain_capacity(survey, pumps)
 }
