@@ -241,7 +241,7 @@ spec fn went_below_inflow(survey: Survey) -> Bool {
 
 // The test was adequate and stayed at or above the inflow, the water came back and is drinkable,
 // and the borehole can give the village's rate all season.
-spec fn is_sound(survey: Survey) -> Bool {
+pub spec fn is_sound(survey: Survey) -> Bool {
   pumping_test.is_adequate(survey.test, survey.criteria)
     and not went_below_inflow(survey)
     and pumping_test.is_back_in_time(survey.test, survey.criteria)
@@ -464,6 +464,7 @@ pub fn assess(survey: Survey, pumps: PumpTable) -> Assessment {
     pumps.has(rejection.pump) and rejection.objections.size > 0
   }
 
+  claim result.findings.is_empty() == is_sound(survey)
   claim if result.verdict is :approve(approved) {
     result.findings.is_empty() and approved.size + result.rejections.size == pumps.size
   } else {
@@ -502,5 +503,48 @@ pub fn assess(survey: Survey, pumps: PumpTable) -> Assessment {
     findings,
     rejections,
     advice: survey.water.advice(),
+  }
+}
+
+pub spec fn approves(assessment: Assessment, design: Pump) -> Bool {
+  assessment.verdict is :approve(approved) and approved.any(planned => planned.pump == design)
+}
+
+// The next two leave out the rest of the table, which never changes what a pump is approved with.
+pub spec fn is_approvable(survey: Survey, design: Pump) -> Bool {
+  is_sound(survey) and any pipes: Int { suits(survey, design, pipes) }
+}
+
+pub spec fn is_as_approved(survey: Survey, planned: Installation) -> Bool {
+  is_sound(survey)
+    and suits(survey, planned.pump, planned.pipes)
+    and is_safe(survey, planned)
+    and every pipes: Int {
+      if suits(survey, planned.pump, pipes) { planned.pipes <= pipes }
+    }
+}
+
+pub proof fn any_table_approves(survey: Survey, pumps: PumpTable, design: Pump) {
+  require pumps.has(design)
+
+  claim if assess(survey, pumps) returns usual {
+    approves(usual, design) == is_approvable(survey, design)
+  }
+}
+
+pub proof fn any_table_lists(survey: Survey, pumps: PumpTable, planned: Installation) {
+  require pumps.has(planned.pump), is_as_approved(survey, planned)
+
+  claim if assess(survey, pumps) returns usual {
+    usual.verdict is :approve(approved) and approved.has(planned)
+  }
+
+  if assess(survey, pumps) returns usual and usual.verdict is :approve(approved) {
+    prove approved.any(other => other.pump == planned.pump and other.pipes == planned.pipes)
+    prove every other in approved {
+      if other.pump == planned.pump and other.pipes == planned.pipes { other == planned }
+    } by {
+      installation.has_one_true_effort(other, planned)
+    }
   }
 }

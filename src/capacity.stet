@@ -1,10 +1,12 @@
 // How many people a borehole can serve. It has no rules of its own: each figure is found by asking
 // `assess` about the same survey with another village.
-import ./approval { Finding, Objection }
+import ./approval { Finding, Objection, approves }
 import ./installation { Installation }
 import ./pump { Pump, PumpTable }
 import ./survey { Survey }
 import ./village { Hours, People, Village, max_people }
+import ./pumping_test
+import ./water
 
 // A number of people, where 0 is nobody.
 pub type Count = Int where 0 <= it <= max_people
@@ -56,8 +58,19 @@ fn with_hours(survey: Survey, pumping_hours: Hours) -> Survey {
 // Finds a count that passes while the next fails. More people never help, except by rounding. The
 // village's own size is tried first, so that even then the count agrees with its report.
 fn most_people(village_size: People, passes: fn(People) -> Bool) -> Count {
+  claim result == 0 or passes(result)
+  claim result == max_people or not passes(result + 1)
+  claim (result >= village_size) == passes(village_size)
+
   var passing = 0, failing = max_people + 1, tried: Int = village_size
   while passing + 1 < failing {
+    invariant 0 <= passing < failing <= max_people + 1
+    invariant if passing + 1 < failing { passing < tried < failing }
+    invariant passing == 0 or passes(passing)
+    invariant failing > max_people or not passes(failing)
+    invariant (passing == 0 and failing > max_people and tried == village_size)
+      or if passes(village_size) { passing >= village_size } else { failing <= village_size }
+
     if passes(tried) { passing = tried } else { failing = tried }
     tried = (passing + failing) / 2
   }
@@ -67,6 +80,11 @@ fn most_people(village_size: People, passes: fn(People) -> Bool) -> Count {
 
 // No pump's approval depends on the rest of the table, so each is tried alone.
 fn installation_for(survey: Survey, design: Pump, people: People) -> Installation? {
+  claim (result is not none) == approval.is_approvable(with_people(survey, people), design)
+  claim if result is some(planned) {
+    planned.pump == design and approval.is_as_approved(with_people(survey, people), planned)
+  }
+
   :approve(approved) =
     approval.assess(with_people(survey, people), [design]).verdict else return none
   approved[0]
@@ -77,7 +95,59 @@ fn objection_for(survey: Survey, design: Pump, people: People) -> Objection? {
   rejection.objections[0]
 }
 
+spec fn is_pump_limit(survey: Survey, found: PumpCapacity) -> Bool {
+  opaque
+  serves_them = match found.installation {
+    none => found.people == 0
+    some(planned) => found.people > 0
+      and planned.pump == found.pump
+      and approval.is_as_approved(with_people(survey, found.people), planned)
+  }
+
+  serves_them
+    and if found.people < max_people {
+      not approval.is_approvable(with_people(survey, found.people + 1), found.pump)
+    }
+}
+
+proof fn limit_is_confirmed(survey: Survey, pumps: PumpTable, found: PumpCapacity) {
+  require pumps.has(found.pump), is_pump_limit(survey, found)
+
+  claim is_confirmed(survey, pumps, found)
+
+  if found.installation is some(planned) {
+    approval.any_table_lists(with_people(survey, found.people), pumps, planned)
+  }
+
+  if found.people < max_people {
+    approval.any_table_approves(with_people(survey, found.people + 1), pumps, found.pump)
+  }
+}
+
+// With that many people, the usual report approves the pump with the very same installation, and
+// with one more, it doesn't.
+spec fn is_confirmed(survey: Survey, pumps: PumpTable, found: PumpCapacity) -> Bool {
+  opaque
+  serves_them = match found.installation {
+    none => found.people == 0
+    some(planned) => found.people > 0
+      and planned.pump == found.pump
+      and if approval.assess(with_people(survey, found.people), pumps) returns usual {
+        usual.verdict is :approve(approved) and approved.has(planned)
+      }
+  }
+
+  serves_them
+    and if found.people < max_people {
+      if approval.assess(with_people(survey, found.people + 1), pumps) returns usual {
+        not approves(usual, found.pump)
+      }
+    }
+}
+
 fn pump_capacity(survey: Survey, design: Pump) -> PumpCapacity {
+  claim result.pump == design and is_pump_limit(survey, result)
+
   people =
     most_people(survey.village.people, tried => installation_for(survey, design, tried) is not none)
   PumpCapacity {
@@ -92,7 +162,26 @@ fn pump_capacity(survey: Survey, design: Pump) -> PumpCapacity {
   }
 }
 
+fn rank_pumps(survey: Survey, pumps: PumpTable) -> List<PumpCapacity> {
+  claim result.size == pumps.size
+  claim every found in result { is_confirmed(survey, pumps, found) }
+
+  var ranked = List<PumpCapacity>()
+  for design in pumps {
+    invariant every found in ranked { is_confirmed(survey, pumps, found) }
+
+    found = pump_capacity(survey, design)
+    proof limit_is_confirmed(survey, pumps, found)
+    ranked.push(found)
+  }
+
+  ranked.sort_by(each => -each.people)
+  ranked
+}
+
 fn first_finding(survey: Survey, pumps: PumpTable, people: People) -> Finding? {
+  claim (result is none) == approval.is_sound(with_people(survey, people))
+
   approval.assess(with_people(survey, people), pumps).findings.first()
 }
 
@@ -121,13 +210,27 @@ fn longer_hours(survey: Survey, pumps: PumpTable) -> LongerHours {
 }
 
 pub fn measure(survey: Survey, pumps: PumpTable) -> Capacity {
+  claim terminates
+  claim never panics except [forecast.further_drawdown]
+
+  // A pump's capacity is never a guess.
+  claim if result.details is :counted(counts) {
+    every found in counts.pumps { is_confirmed(survey, pumps, found) }
+  }
+
+  // Nobody is counted on an inadequate test, or with a failed or missing required water test.
+  claim if not pumping_test.is_adequate(survey.test, survey.criteria)
+      or not water.is_drinkable(survey.water) {
+    result.served is not :people(_) and result.details is :barred(_)
+  }
+
   for_one = approval.assess(with_people(survey, 1), pumps)
   unserved: Served = if for_one.verdict is :retest { :unknown_until_retest } else { :nobody }
   if for_one.findings.first() is some(finding) {
     return Capacity { served: unserved, details: :barred(finding) }
   }
 
-  ranked = pumps.map(design => pump_capacity(survey, design)).sorted_by(each => -each.people)
+  ranked = rank_pumps(survey, pumps)
   Capacity {
     served: if ranked[0].people > 0 { :people(ranked[0].people) } else { unserved },
     details: :counted(Counts {

@@ -108,6 +108,15 @@ pub spec fn has_true_effort(planned: Installation) -> Bool {
     and not can_lift(planned.pump, planned.effort_n - 1, rods, planned.lowest_level_m)
 }
 
+pub proof fn has_one_true_effort(one: Installation, other: Installation) {
+  require has_true_effort(one), has_true_effort(other)
+  require one.pump == other.pump,
+    one.intake_m == other.intake_m,
+    one.lowest_level_m == other.lowest_level_m
+
+  claim one.effort_n == other.effort_n
+}
+
 // Only the shallowest place is tried, since going deeper never helps with width, reach or effort.
 pub fn plan(pump: Pump, level: Depth, hole: Borehole, gaps: Clearances) -> Installation {
   claim if succeeds {
