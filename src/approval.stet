@@ -129,6 +129,13 @@ fn borehole_findings(survey: Survey, outlook: Outlook) -> List<Finding> {
   findings + survey.water.concerns().map(concern => Finding.unsafe_water(concern))
 }
 
+// The same findings as `assess` gives, without trying any pump.
+pub fn findings_on(survey: Survey) -> List<Finding> {
+  claim result.is_empty() == is_sound(survey)
+
+  borehole_findings(survey, village_outlook(survey))
+}
+
 // What already rules out a pump that has no forecast of its own, given that the water will fall at
 // least to `level`.
 fn objection_at_best(survey: Survey, pump: Pump, level: Metres) -> Objection? {

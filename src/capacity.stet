@@ -1,5 +1,5 @@
-// How many people a borehole can serve. It has no rules of its own: each figure is found by asking
-// `assess` about the same survey with another village.
+// How many people a borehole can serve. It has no rules of its own: each figure is found by judging
+// the same survey with another village.
 import ./approval { Finding, Objection, approves }
 import ./installation { Installation }
 import ./pump { Pump, PumpTable }
@@ -55,24 +55,44 @@ fn with_hours(survey: Survey, pumping_hours: Hours) -> Survey {
   Survey { ..survey, village: Village { ..survey.village, pumping_hours } }
 }
 
+// What is being counted for: one pump, or the borehole with whichever pump.
+type Subject = pump(Pump) | borehole
+
+spec fn allows(survey: Survey, subject: Subject, people: People) -> Bool {
+  opaque
+  match subject {
+    :pump(design) => approval.is_approvable(with_people(survey, people), design)
+    :borehole => approval.is_sound(with_people(survey, people))
+  }
+}
+
+fn passes(survey: Survey, subject: Subject, people: People) -> Bool {
+  claim result == allows(survey, subject, people)
+
+  match subject {
+    :pump(design) => installation_for(survey, design, people) is not none
+    :borehole => first_finding(survey, people) is none
+  }
+}
+
 // Finds a count that passes while the next fails. More people never help, except by rounding. The
 // village's own size is tried first, so that even then the count agrees with its report.
-fn most_people(village_size: People, passes: fn(People) -> Bool) -> Count {
-  claim result == 0 or passes(result)
-  claim result == max_people or not passes(result + 1)
-  claim (result >= village_size) == passes(village_size)
+fn most_people(survey: Survey, subject: Subject) -> Count {
+  claim result == 0 or allows(survey, subject, result)
+  claim result == max_people or not allows(survey, subject, result + 1)
+  claim (result >= survey.village.people) == allows(survey, subject, survey.village.people)
 
-  var passing = 0, failing = max_people + 1, tried: Int = village_size
+  size = survey.village.people
+  var passing = 0, failing = max_people + 1
+  if passes(survey, subject, size) { passing = size } else { failing = size }
   while passing + 1 < failing {
     invariant 0 <= passing < failing <= max_people + 1
-    invariant if passing + 1 < failing { passing < tried < failing }
-    invariant passing == 0 or passes(passing)
-    invariant failing > max_people or not passes(failing)
-    invariant (passing == 0 and failing > max_people and tried == village_size)
-      or if passes(village_size) { passing >= village_size } else { failing <= village_size }
+    invariant passing == 0 or allows(survey, subject, passing)
+    invariant failing > max_people or not allows(survey, subject, failing)
+    invariant if allows(survey, subject, size) { passing >= size } else { failing <= size }
 
-    if passes(tried) { passing = tried } else { failing = tried }
-    tried = (passing + failing) / 2
+    middle = (passing + failing) / 2
+    if passes(survey, subject, middle) { passing = middle } else { failing = middle }
   }
 
   passing
@@ -147,9 +167,10 @@ spec fn is_confirmed(survey: Survey, pumps: PumpTable, found: PumpCapacity) -> B
 
 fn pump_capacity(survey: Survey, design: Pump) -> PumpCapacity {
   claim result.pump == design and is_pump_limit(survey, result)
+  claim (result.people >= survey.village.people) == approval.is_approvable(survey, design)
 
-  people =
-    most_people(survey.village.people, tried => installation_for(survey, design, tried) is not none)
+  prove identical(with_people(survey, survey.village.people), survey)
+  people = most_people(survey, :pump(design))
   PumpCapacity {
     pump: design,
     people,
@@ -164,10 +185,24 @@ fn pump_capacity(survey: Survey, design: Pump) -> PumpCapacity {
 
 fn rank_pumps(survey: Survey, pumps: PumpTable) -> List<PumpCapacity> {
   claim result.size == pumps.size
+  claim every design in pumps { result.any(found => found.pump == design) }
+  claim every at in 1..result.size { result[at - 1].people >= result[at].people }
+  claim every found in result { found.people <= result[0].people }
+  claim every found in result {
+    pumps.has(found.pump)
+      and (found.people >= survey.village.people) == approval.is_approvable(survey, found.pump)
+  }
+
   claim every found in result { is_confirmed(survey, pumps, found) }
 
   var ranked = List<PumpCapacity>()
-  for design in pumps {
+  for at, design in pumps {
+    invariant every done in pumps[..at] { ranked.any(found => found.pump == done) }
+    invariant every found in ranked {
+      pumps.has(found.pump)
+        and (found.people >= survey.village.people) == approval.is_approvable(survey, found.pump)
+    }
+
     invariant every found in ranked { is_confirmed(survey, pumps, found) }
 
     found = pump_capacity(survey, design)
@@ -179,31 +214,65 @@ fn rank_pumps(survey: Survey, pumps: PumpTable) -> List<PumpCapacity> {
   ranked
 }
 
-fn first_finding(survey: Survey, pumps: PumpTable, people: People) -> Finding? {
+fn first_finding(survey: Survey, people: People) -> Finding? {
   claim (result is none) == approval.is_sound(with_people(survey, people))
 
-  approval.assess(with_people(survey, people), pumps).findings.first()
+  approval.findings_on(with_people(survey, people)).first()
 }
 
-fn borehole_capacity(survey: Survey, pumps: PumpTable) -> BoreholeCapacity {
-  people = most_people(survey.village.people, tried => first_finding(survey, pumps, tried) is none)
+// There is no finding with that many people, and there is one with one more.
+spec fn is_borehole_limit(survey: Survey, people: Count) -> Bool {
+  people > 0
+    and approval.is_sound(with_people(survey, people))
+    and if people < max_people { not approval.is_sound(with_people(survey, people + 1)) }
+}
+
+fn borehole_capacity(survey: Survey) -> BoreholeCapacity {
+  claim if approval.is_sound(with_people(survey, 1)) { is_borehole_limit(survey, result.people) }
+
+  people = most_people(survey, :borehole)
   BoreholeCapacity {
     people,
-    next_finding: if people < max_people { first_finding(survey, pumps, people + 1) } else { none },
+    next_finding: if people < max_people { first_finding(survey, people + 1) } else { none },
+  }
+}
+
+fn is_approved(survey: Survey, pumps: PumpTable) -> Bool {
+  approval.assess(survey, pumps).verdict is :approve(_)
+}
+
+// The village isn't approved as it stands, nor with any longer hours under this many tenths.
+spec fn none_approved_below(survey: Survey, pumps: PumpTable, tenths: Int) -> Bool {
+  not is_approved(survey, pumps) and every hours: Hours {
+    if survey.village.pumping_hours.units < hours.units < tenths {
+      not is_approved(with_hours(survey, hours), pumps)
+    }
+  }
+}
+
+spec fn are_fewest_hours(survey: Survey, pumps: PumpTable, longer: LongerHours) -> Bool {
+  match longer {
+    :not_needed => is_approved(survey, pumps)
+    :enough(hours) => hours > survey.village.pumping_hours
+      and is_approved(with_hours(survey, hours), pumps)
+      and none_approved_below(survey, pumps, hours.units)
+    :no_help => none_approved_below(survey, pumps, 241)
   }
 }
 
 // Every tenth is tried in turn, since longer hours can hurt: with a steep trend, a slower and
 // longer run takes the water lower.
 fn longer_hours(survey: Survey, pumps: PumpTable) -> LongerHours {
-  if approval.assess(survey, pumps).verdict is :approve(_) { return :not_needed }
+  claim are_fewest_hours(survey, pumps, result)
+
+  if is_approved(survey, pumps) { return :not_needed }
 
   var hours = survey.village.pumping_hours
   while hours < 24 {
+    invariant none_approved_below(survey, pumps, hours.units + 1)
+
     hours += 0.1
-    if approval.assess(with_hours(survey, hours), pumps).verdict is :approve(_) {
-      return :enough(hours)
-    }
+    if is_approved(with_hours(survey, hours), pumps) { return :enough(hours) }
   }
 
   :no_help
@@ -224,6 +293,33 @@ pub fn measure(survey: Survey, pumps: PumpTable) -> Capacity {
     result.served is not :people(_) and result.details is :barred(_)
   }
 
+  // Everything is counted unless even a village of 1 has a finding.
+  claim (result.details is :counted(_)) == approval.is_sound(with_people(survey, 1))
+  claim if result.details is :counted(counts) {
+    is_borehole_limit(survey, counts.borehole.people)
+      and are_fewest_hours(survey, pumps, counts.longer_hours)
+      and counts.pumps.size == pumps.size
+      and pumps.all(design => counts.pumps.any(found => found.pump == design))
+      and every at in 1..counts.pumps.size {
+        counts.pumps[at - 1].people >= counts.pumps[at].people
+      }
+  }
+
+  // The first line is the largest of the pumps' capacities.
+  claim if result.details is :counted(counts) {
+    most = if result.served is :people(people) { people } else { 0 }
+    counts.pumps.any(found => found.people == most)
+      and counts.pumps.all(found => found.people <= most)
+  }
+
+  // A village is never told that a pump has enough for it while the report turns that pump down,
+  // nor the other way round.
+  claim if result.details is :counted(counts) {
+    every found in counts.pumps {
+      (found.people >= survey.village.people) == approval.is_approvable(survey, found.pump)
+    }
+  }
+
   for_one = approval.assess(with_people(survey, 1), pumps)
   unserved: Served = if for_one.verdict is :retest { :unknown_until_retest } else { :nobody }
   if for_one.findings.first() is some(finding) {
@@ -234,7 +330,7 @@ pub fn measure(survey: Survey, pumps: PumpTable) -> Capacity {
   Capacity {
     served: if ranked[0].people > 0 { :people(ranked[0].people) } else { unserved },
     details: :counted(Counts {
-      borehole: borehole_capacity(survey, pumps),
+      borehole: borehole_capacity(survey),
       longer_hours: longer_hours(survey, pumps),
       pumps: ranked,
     }),

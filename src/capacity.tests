@@ -4,14 +4,29 @@ import ./forecast
 
 test "a count is found anywhere from nobody to the most that a survey takes" {
   most = each(0, 1, 2, 249, 250, 251, 999_999, 1_000_000)
-  expect most_people(each(1, 250, 1_000_000), people => people <= most) == most
+
+  // The test pumped 120,000 L in 10 hours, and the other litres leave a tenth each for that many.
+  var survey = with_people(samples.survey(), each(1, 250, 1_000_000))
+  survey.test.rates_l_min = [200]
+  survey.village.litres_per_person = 0.1
+  survey.village.other_litres = village.Litres.units(1_200_000 - most)
+  expect most_people(survey, :borehole) == most
 }
 
 test "where rounding leaves a gap, the count agrees with the village's own report" {
-  size = each(1..=12)
-  passing = [2, 3, 4, 6, 9, 10]
-  count = most_people(size, people => passing.has(people))
-  expect [0, 4, 6, 10].has(count) and (count >= size) == passing.has(size)
+  var survey = steepening_survey()
+  survey.village = Village { people: 1, litres_per_person: 0.1, pumping_hours: 4.2 }
+  survey.dry_season.drop_m = 22.415
+
+  var passing = List<People>()
+  for size in 25_100..25_400 {
+    count = most_people(with_people(survey, size), :borehole)
+    expect passes(survey, :borehole, count) and not passes(survey, :borehole, count + 1)
+    expect (count >= size) == passes(survey, :borehole, size)
+    if count >= size { passing.push(size) }
+  }
+
+  expect passing[passing.size - 1] - passing[0] >= passing.size  // So there was a gap.
 }
 
 test "a pump serves as many people as it can lift water for, whatever the village's size" {
