@@ -54,6 +54,16 @@ fn main() -> u8 {
     }
   }
 
+  // With or without `--capacity`, the output begins with the whole of the usual report.
+  claim if result <= 1 {
+    any report.text(survey, assessment) returned usual {
+      read_survey returned survey
+        and approval.assess returned assessment
+        and io.printed() is some(printed)
+        and printed.starts_with(usual.bytes)
+    }
+  }
+
   options = cli.read<Options>("borehole") catch e { return cli.report(e) }
   (survey, pumps) = (read_survey(options.survey), read_pumps(options.pumps)) catch e {
     return io.report(2, "borehole: {system.unquoted_line(e.message)}")
