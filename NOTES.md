@@ -38,8 +38,9 @@ None.
   faster than the rate does.
 - In the usual report, only an approval lists acceptable pumps and depths. The other verdicts give
   reasons alone. `--capacity` gives each pump's installation for its own capacity, whatever the verdict.
-- If rounding lets two counts each pass while the next fails, a capacity may be either. But it is at
-  least the village's own size if that passes, and less than it if not.
+- If rounding lets two counts each pass while the next fails, a capacity may be either, and
+  "nobody" is such a count if 1 fails. But it is at least the village's own size if that passes, and
+  less than it if not.
 - Longer hours aren't tried if even a village of 1 has a reason against it, though they might cure a
   test that was too slow for the other litres alone.
 - Counts of people are printed without commas.

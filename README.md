@@ -41,6 +41,43 @@ pub fn pipes_to_order(survey: Survey, pumps: PumpTable) -> List<Text> {
 }
 ```
 
+## How many people it can serve
+`--capacity` prints the usual report, exits with the same code, and adds this. Here the example's
+village has 450 people, and two of the pumps are left out.
+
+    tmp/main --capacity survey.json pumps.csv
+
+```
+Capacity: 413 people
+The borehole alone would allow 522 people (with 523: the test pumped 20 L/min, less than the village needs).
+The whole village could be served by pumping 10.9 hours a day.
+
+Capacity of each pump:
+- Lever with PVC pipe: 413 people, 8 pipes of 2.85 m, intake at 23.5 m, lowest water 21.122 m, effort 170 N (with 414: gives 16 L/min, less than the village needs)
+- Direct action: nobody (with 1: needs its intake at 24.4 m, and reaches 15 m)
+```
+
+**An installation here is only for the number of people beside it,** at the survey's hours. It is
+given even if the village was turned down, and is no approval for a larger one. To install for any
+other number, or for longer hours, put that in the survey and go by the usual report.
+
+Each figure comes from the usual rules, with only the people changed, or for the third line, only the
+hours. Other litres stay as they are.
+- **A pump's capacity** is the most people for whom it would be approved. The brackets give its first
+  objection with one more. The largest comes first, and ties keep the table's order.
+- **The first line** is the largest of those. If no pump serves anyone, it is "unknown until a retest"
+  where a village of 1 would get `retest`, and otherwise "nobody".
+- **The borehole alone** allows the most people for whom the report would list no "Reasons". If that
+  is more than the first line, a better pump may help.
+- **The third line** appears if the village isn't approved. It gives the fewest hours, in tenths and
+  up to 24, with which it would be, or says that longer hours wouldn't serve it.
+
+If even a village of 1 has a reason against it, such as a flawed test or unsafe water, only the first
+line is added, with that reason. A count stops at 1000000 people, and then has no brackets.
+
+In the library, `measure_capacity` takes the same arguments as `assess`, and returns all of this as a
+`Capacity`.
+
 ## What to supply
 **Measure every depth down from where the pump's first pipe will hang.** If the readings were taken
 from the ground, add the height of the pump stand. **Give levels, and not drawdowns, and keep
@@ -149,10 +186,24 @@ Proved, for each call of `assess` that returns:
   seasonal drop, and the sum at that pump's flow isn't below the main inflow.
 - Each rejected pump has a reason, and so does each verdict other than `approve`.
 
+Proved, for each call of `measure_capacity` that returns:
+- With a pump's capacity in the survey, `assess` approves that pump with the very same installation.
+  With one more person it doesn't, unless the count stopped at 1000000.
+- Nobody is counted on an inadequate test, or with a failed or missing required water test. The
+  counts are given exactly when a village of 1 has no reason against it.
+- Where they are given, every pump is listed, largest first, and the first line is the largest. A
+  pump's capacity is at least the village's size exactly when that pump is approved for the village.
+- With the borehole's own count there is no reason against it, and with one more there is, unless the
+  count stopped.
+- The longer hours are the fewest that get the village approved, and are only said not to help if
+  none up to 24 would.
+
 Also proved:
-- `assess` always ends, and can only panic at the check on the forecast that is named below.
+- `assess` and `measure_capacity` always end, and can only panic at the check on the forecast that is
+  named below.
 - Apart from `--help`, the command exits with 0 only if the files that it read were approved, and
-  with 1 only if they got another verdict.
+  with 1 only if they got another verdict. In both cases its output begins with the whole usual
+  report. That holds with or without `--capacity`.
 
 Only tested:
 - **The drawdown that the season adds to the test's, and so the predicted level itself.** The proofs
@@ -162,6 +213,9 @@ Only tested:
   shallower level.
 - The constants and units in the formula for effort, which are compared with the formula in SI units.
 - The rest of the reasons that are given, their order and figures, and the advice.
+- **That no larger count would pass,** beyond the next one. Rounding can let one do so. Capacities are
+  compared with trying every count, on generated surveys. So are the reasons in brackets, the order
+  of ties, and the choice between "nobody" and "unknown until a retest".
 - The defaults, reading the files, the other exit codes, and wording the report.
 
 Checked at run time:

@@ -3,9 +3,9 @@
 import ./approval { Finding, Objection, approves }
 import ./installation { Installation }
 import ./pump { Pump, PumpTable }
+import ./pumping_test
 import ./survey { Survey }
 import ./village { Hours, People, Village, max_people }
-import ./pumping_test
 import ./water
 
 // A number of people, where 0 is nobody.
