@@ -1,17 +1,22 @@
 # Notes
 
 ## Open questions
-None.
+- **What should a pump get if the spare pipes that were asked for don't fit?** The ticket gives every
+  acceptable pump all of them, and lets them reject none. That can break rules 2 and 6: on the
+  example, 3 spares put the stainless pump's intake in the screen, and 10 put both pumps below the
+  bottom. For now the rules win, and a pump gets the most that fit, which may be none. Its line gives
+  the number that it got. Should the report also say that this is fewer than were asked for, and why?
 
 ## Rules that must always hold
 1. An approved intake lies below the predicted lowest water level by at least the supplied margin.
-2. An installation uses whole pipes and fits inside the borehole.
+2. An installation, with its spare pipes, uses whole pipes and fits inside the borehole, clear of the
+   bottom and the screens.
 3. Water with a failed or missing required test is never approved.
 4. No borehole is approved on an inadequate pumping test.
 5. The predicted lowest level allows for the whole seasonal drop, and for the drawdown that the test
    showed.
 6. No pump is accepted beyond its reach, effort or corrosion limits, or if it can't lift the
-   village's water in a day.
+   village's water in a day. Its spare pipes count towards its reach and effort.
 7. A borehole that passes everything, and has a pump that suits it, is approved.
 8. Nobody is sent to retest a borehole whose readings already show, by the sum in README.md, that it
    runs dry.
@@ -25,6 +30,9 @@ None.
     that pump with the very same installation, and with one more, it doesn't.
 15. Nobody is counted as served on an inadequate test, or with a failed or missing required water test.
 16. `--capacity` never changes the usual report, or the exit code.
+17. Spare pipes never change the verdict, which pumps are accepted, or how many people can be served.
+18. The intake and the effort on a line are those of all the pipes on that line.
+19. A survey that asks for no spare pipes gets the fewest pipes, and no mention of spares.
 
 ## Other rules
 - The defaults for an adequate test are ours, and come from no national standard.
@@ -73,6 +81,8 @@ None.
 - A pump with a corrosion limit isn't accepted without the result for it.
 - A cylinder may hang in open rock, or in plain casing below a screen. It may touch a screen's end,
   but screens that meet count as one.
+- Only where the cylinder ends up counts, so spare pipes may take it right past a screen. A pump never
+  gets more spares than were asked for, even if one more would clear the screen.
 - A rejected pump is given the first obstacle that was found, and each of its corrosion risks.
 - Predicted levels round down the hole to the millimetre, and effort rounds up to the newton.
 - A survey is refused, with no verdict, if it has an unknown field, a margin of 0, a level below the
