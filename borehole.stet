@@ -51,6 +51,7 @@ pub type Result = water.Result
 pub type Value = water.Value
 pub type Clearances = installation.Clearances
 pub type Margin = installation.Margin
+pub type SparePipes = installation.SparePipes
 
 // The pump table. Read its rows with `csv.decode`.
 pub type PumpTable = pump.PumpTable

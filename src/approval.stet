@@ -1,6 +1,6 @@
 // The library's entry point: `assess` gives the verdict on a survey, and the pumps that suit it.
 import ./forecast
-import ./installation { Installation, Obstacle }
+import ./installation { Installation, Obstacle, needed_pipes }
 import ./pump { Corrosion, Pump, PumpTable }
 import ./pumping_test { Flaw }
 import ./survey { Survey }
@@ -162,7 +162,9 @@ fn install(survey: Survey, pump: Pump, outlook: Outlook) -> Installation fails O
   proved require is_village_outlook(survey, outlook)
 
   claim every pipes: Int {
-    if is_sound(survey) and suits(survey, pump, pipes) { succeeds and result.pipes <= pipes }
+    if is_sound(survey) and suits(survey, pump, pipes) {
+      succeeds and needed_pipes(result) <= pipes
+    }
   }
 
   claim may_fit(survey, pump) == (succeeds or fails :no_forecast or fails :faster_than_test)
@@ -204,7 +206,7 @@ fn fit(survey: Survey, pump: Pump, outlook: Outlook) -> Fit {
 
   claim every pipes: Int {
     if is_sound(survey) and suits(survey, pump, pipes) {
-      result is :suits(planned) and planned.pipes <= pipes
+      result is :suits(planned) and needed_pipes(planned) <= pipes
     }
   }
 
@@ -422,7 +424,7 @@ pub fn assess(survey: Survey, pumps: PumpTable) -> Assessment {
     every pipes: Int {
       if is_sound(survey) and suits(survey, design, pipes) {
         result.verdict is :approve(approved)
-          and approved.any(planned => planned.pump == design and planned.pipes <= pipes)
+          and approved.any(planned => planned.pump == design and needed_pipes(planned) <= pipes)
       }
     }
   }
@@ -486,7 +488,7 @@ pub fn assess(survey: Survey, pumps: PumpTable) -> Assessment {
     invariant every done in pumps[..at] {
       every pipes: Int {
         if is_sound(survey) and suits(survey, done, pipes) {
-          installations.any(planned => planned.pump == done and planned.pipes <= pipes)
+          installations.any(planned => planned.pump == done and needed_pipes(planned) <= pipes)
         }
       }
     }
@@ -527,7 +529,7 @@ pub spec fn is_as_approved(survey: Survey, planned: Installation) -> Bool {
     and suits(survey, planned.pump, planned.pipes)
     and is_safe(survey, planned)
     and every pipes: Int {
-      if suits(survey, planned.pump, pipes) { planned.pipes <= pipes }
+      if suits(survey, planned.pump, pipes) { needed_pipes(planned) <= pipes }
     }
 }
 

@@ -7,18 +7,25 @@ import ./units { Depth, Metres }
 // With no margin, an intake could be level with the water.
 pub type Margin = Metres where 0 < it <= 2000
 
+pub type SparePipes = Int where 0 <= it <= 10
+
 pub data Clearances {
   // The least water that must stand above the intake.
   below_water_m: Margin,
   // The room to leave under the intake, for silt.
   above_bottom_m: Depth,
+  // The pipes to hang beyond the fewest that would do, in case the water falls further.
+  spare_pipes: SparePipes = 0,
 }
 
 pub Clearances is Json
 
 pub data Installation {
   pump: Pump,
+  // All the pipes, including the spare ones. The intake and the effort count them all.
   pipes: Int,
+  // It is less than the survey asked for if that many wouldn't fit.
+  spare_pipes: SparePipes,
   intake_m: Depth,
   // The lowest that the water is predicted to be while this pump is at work.
   lowest_level_m: Depth,
@@ -100,6 +107,8 @@ pub spec fn can_install(
     }
 }
 
+pub spec fn needed_pipes(planned: Installation) -> Int { planned.pipes - planned.spare_pipes }
+
 // The effort that the installer is given is the least whole number of newtons that works the pump.
 pub spec fn has_true_effort(planned: Installation) -> Bool {
   rods = planned.intake_m - planned.pump.cylinder_m
@@ -117,7 +126,26 @@ pub proof fn has_one_true_effort(one: Installation, other: Installation) {
   claim one.effort_n == other.effort_n
 }
 
-// Only the shallowest place is tried, since going deeper never helps with width, reach or effort.
+// Hangs the pump where its cylinder has room, unless something else is in the way.
+fn hang(pump: Pump, pipes: Int, level: Depth, hole: Borehole) -> Installation {
+  intake: Depth = pump.intake_depth(pipes)
+  if intake > pump.max_depth_m { fail Obstacle.out_of_reach(intake, pump.max_depth_m) }
+  if not hole.lets_through(pump.width_mm, intake) { fail Obstacle.too_wide(intake) }
+
+  effort = pump.effort(rods: pump.pipe_m * pipes, lift: level)
+  if effort > pump.max_effort_n { fail Obstacle.too_heavy(effort, pump.max_effort_n) }
+  Installation {
+    pump,
+    pipes,
+    spare_pipes: 0,
+    intake_m: intake,
+    lowest_level_m: level,
+    effort_n: effort,
+  }
+}
+
+// The shallowest place decides whether the pump can be installed, since going deeper never helps
+// with width, reach or effort. It then gets as many of the spare pipes as it can work with.
 pub fn plan(pump: Pump, level: Depth, hole: Borehole, gaps: Clearances) -> Installation {
   claim if succeeds {
     can_install(pump, result.pipes, level, hole, gaps)
@@ -128,15 +156,22 @@ pub fn plan(pump: Pump, level: Depth, hole: Borehole, gaps: Clearances) -> Insta
   }
 
   claim every other: Int {
-    if can_install(pump, other, level, hole, gaps) { succeeds and result.pipes <= other }
+    if can_install(pump, other, level, hole, gaps) { succeeds and needed_pipes(result) <= other }
   }
 
-  pipes = fewest_pipes(pump, level, hole, gaps) else fail Obstacle.no_room(level)
-  intake: Depth = pump.intake_depth(pipes)
-  if intake > pump.max_depth_m { fail Obstacle.out_of_reach(intake, pump.max_depth_m) }
-  if not hole.lets_through(pump.width_mm, intake) { fail Obstacle.too_wide(intake) }
+  fewest = fewest_pipes(pump, level, hole, gaps) else fail Obstacle.no_room(level)
+  shallowest = hang(pump, fewest, level, hole)
 
-  effort = pump.effort(rods: pump.pipe_m * pipes, lift: level)
-  if effort > pump.max_effort_n { fail Obstacle.too_heavy(effort, pump.max_effort_n) }
-  Installation { pump, pipes, intake_m: intake, lowest_level_m: level, effort_n: effort }
+  // The most are tried first, as they may pass a screen that fewer would end beside.
+  for spare_pipes in reverse 1..gaps.spare_pipes + 1 {
+    pipes = fewest + spare_pipes
+    intake = pump.intake_depth(pipes)
+    if intake + gaps.above_bottom_m > hole.depth() { continue }
+    if hole.has_screen_between(pump.pipe_m * pipes, intake) { continue }
+
+    deeper = hang(pump, pipes, level, hole) catch _ { continue }
+    return Installation { ..deeper, spare_pipes }
+  }
+
+  shallowest
 }

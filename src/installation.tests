@@ -59,6 +59,56 @@ test "reach and effort may be at their limits, and no more" {
   expect plan_at(20, Pump { ..at_limits, max_effort_n: 164 }) fails :too_heavy(165, 164)
 }
 
+// The pipes in all, and how many are spare. With the water at 20 m, the sample pump needs 8.
+fn with_spares(
+  spare_pipes: SparePipes,
+  pump: Pump = strong_pump(),
+  level: Depth = 20,
+) -> (Int, Int) {
+  planned =
+    plan(pump, level, samples.borehole(), Clearances { ..samples.clearances(), spare_pipes })
+  (planned.pipes, planned.spare_pipes)
+}
+
+test "spare pipes lower the intake and add their rods to the effort, but leave the water" {
+  gaps = Clearances { ..samples.clearances(), spare_pipes: 2 }
+  expect plan(samples.pump(), 20, samples.borehole(), gaps)
+    == Installation { ..plan_at(20), pipes: 10, spare_pipes: 2, intake_m: 30.5, effort_n: 176 }
+}
+
+test "spare pipes stop above a screen, unless there are enough to pass it" {
+  expect with_spares(each(2, 3, 4, 5)) == (10, 2)
+  expect with_spares(6) == (14, 6)
+}
+
+test "spare pipes are added to those that it took to pass a screen" {
+  expect with_spares(1, level: 28.501) == (15, 1)
+}
+
+test "spare pipes may come down to the clearance above the bottom, and no further" {
+  expect with_spares(each(7, 8, 10)) == (15, 7)
+  expect with_spares(7, Pump { ..strong_pump(), cylinder_m: 0.501 }) == (14, 6)
+  expect with_spares(10, level: 43.5) == (15, 0)
+}
+
+test "spare pipes stop above casing that is too narrow" {
+  expect with_spares(6, Pump { ..strong_pump(), width_mm: 80 }) == (10, 2)
+}
+
+test "spare pipes may take a pump to its reach and effort, and no further" {
+  at_limits = Pump { ..samples.pump(), max_depth_m: 30.5, max_effort_n: 176 }
+  expect with_spares(2, at_limits) == (10, 2)
+  expect with_spares(2, Pump { ..at_limits, max_depth_m: 30.499 }) == (9, 1)
+  expect with_spares(2, Pump { ..at_limits, max_effort_n: 175 }) == (9, 1)
+  expect with_spares(2, Pump { ..at_limits, max_effort_n: 165 }) == (8, 0)
+}
+
+test "an obstacle counts no spare pipes" {
+  expect with_spares(2, Pump { ..samples.pump(), max_depth_m: 15 }) fails :out_of_reach(24.5, 15)
+  expect with_spares(2, Pump { ..samples.pump(), width_mm: 103 }) fails :too_wide(24.5)
+  expect with_spares(2, Pump { ..samples.pump(), max_effort_n: 164 }) fails :too_heavy(165, 164)
+}
+
 // Lengths are in half metres, so that a pipe often ends just where a section does.
 type Length = Int where 1 <= it <= 12
 type Cylinder = Int where 0 <= it <= 2
