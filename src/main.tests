@@ -1,5 +1,7 @@
 // These tests run the real main on a simulated machine, with the files in examples/.
 import server/scenarios { CommandResult, run_command }
+import ./borehole
+import ./installation { SparePipes }
 import ./pumping_test { Rates }
 import ./samples { readings }
 import ./units { Depth, Minutes }
@@ -565,5 +567,212 @@ test "--help explains --capacity" with scenarios {
     expect run_command("--help").stdout
       .lines()
       .any(line => line.contains("--capacity") and line.contains("how many people"))
+  })
+}
+
+fn example_with_spares(spare_pipes: SparePipes) -> Survey {
+  var survey = json.decode<Survey>(example_survey)
+  survey.clearances.spare_pipes = spare_pipes
+  survey
+}
+
+// The example's text, with this written as the value of `spare_pipes`.
+fn example_asking_for(value: Str) -> Text {
+  example_survey.replace(`"above_bottom_m": 3`, `"above_bottom_m": 3, "spare_pipes": ` + value)
+}
+
+// Checks the whole report on the example, of which spare pipes only change these two lines.
+fn expect_spares(asked: Int, pvc: Str, stainless: Str) {
+  expected = """
+    Verdict: approve
+
+    The village needs 6000 L a day, or 10 L/min.
+    At that rate, the water is predicted to fall to 19.202 m.
+
+    Acceptable pumps:
+    - Lever with PVC pipe: {pvc}
+    - Deep lever with stainless pipe: {stainless}
+
+    Pumps not accepted:
+    - Lever with galvanised pipe: would corrode at pH 6.2; it needs at least 6.5
+    - Direct action: needs its intake at 24.4 m, and reaches 15 m
+
+    Advice:
+    - ph is 6.2, and should be at least 6.5 and at most 8.5
+
+    """
+  with_files(example_asking_for("{asked}"), example_pumps, () => {
+    expect run_command("s p") == CommandResult { stdout: expected }
+  })
+}
+
+test "a line gives all the pipes, with the spare ones in brackets" with scenarios {
+  expect_spares(
+    1,
+    "9 pipes of 2.85 m (1 spare), intake at 26.35 m, lowest water 20.668 m, effort 172 N",
+    "9 pipes of 3 m (1 spare), intake at 27.4 m, lowest water 19.699 m, effort 97 N",
+  )
+}
+
+test "asking for 0 spare pipes is the same as leaving them out" with scenarios {
+  expect_spares(
+    0,
+    "8 pipes of 2.85 m, intake at 23.5 m, lowest water 20.668 m, effort 167 N",
+    "8 pipes of 3 m, intake at 24.4 m, lowest water 19.699 m, effort 93 N",
+  )
+}
+
+test "spare pipes put no pump in the screen or on the bottom" with scenarios {
+  expect_spares(
+    3,
+    "11 pipes of 2.85 m (3 spare), intake at 32.05 m, lowest water 20.668 m, effort 183 N",
+    "10 pipes of 3 m (2 spare), intake at 30.4 m, lowest water 19.699 m, effort 101 N",
+  )
+
+  expect_spares(
+    10,
+    "15 pipes of 2.85 m (7 spare), intake at 43.45 m, lowest water 20.668 m, effort 204 N",
+    "14 pipes of 3 m (6 spare), intake at 42.4 m, lowest water 19.699 m, effort 118 N",
+  )
+}
+
+test "a pump with no room for a spare pipe is still accepted, with no brackets" with scenarios {
+  short = example_pumps.replace("0.7,90,45,", "0.7,90,26,")
+  with_files(example_asking_for("1"), short, () => {
+    expect run_command("s p").stdout.contains(
+      "- Lever with PVC pipe: 8 pipes of 2.85 m, intake at 23.5 m, lowest water 20.668 m, effort 167 N\n"
+    )
+  })
+}
+
+test "a pump that needs one pipe may have more spare ones" with scenarios {
+  var survey = example_with_spares(3)
+  survey.clearances.below_water_m = 0.5
+  survey.dry_season.drop_m = 0.5
+  levels: List<Depth> = [1.526, 1.586, 1.646, 1.706, 1.76, 1.82, 1.88, 1.94, 1.976, 2]
+  survey.test.rest_level_m = 1
+  for at, level in levels { survey.test.pumping[at].level_m = level }
+  survey.test.recovery = readings([(1, 1.474), (10, 1.278), (60, 1.138)])
+  expect_output(survey, 0, """
+    Verdict: approve
+
+    The village needs 6000 L a day, or 10 L/min.
+    At that rate, the water is predicted to fall to 2.141 m.
+
+    Acceptable pumps:
+    - Lever with PVC pipe: 4 pipes of 2.85 m (3 spare), intake at 12.1 m, lowest water 2.434 m, effort 36 N
+    - Deep lever with stainless pipe: 4 pipes of 3 m (3 spare), intake at 12.4 m, lowest water 2.24 m, effort 24 N
+    - Direct action: 4 pipes of 3 m (3 spare), intake at 12.4 m, lowest water 2.529 m, effort 48 N
+
+    Pumps not accepted:
+    - Lever with galvanised pipe: would corrode at pH 6.2; it needs at least 6.5
+
+    Advice:
+    - ph is 6.2, and should be at least 6.5 and at most 8.5
+
+    """)
+}
+
+test "a deep borehole takes all 10 spare pipes" with scenarios {
+  var survey = example_with_spares(10)
+  survey.borehole = borehole.Borehole {
+    casing: [
+      borehole.Section { from_m: 0, to_m: 63, lining: :plain, inner_diameter_mm: 103 },
+      borehole.Section { from_m: 63, to_m: 72, lining: :screen, inner_diameter_mm: 103 },
+      borehole.Section { from_m: 72, to_m: 78, lining: :plain, inner_diameter_mm: 103 },
+    ],
+    main_inflow_m: 65,
+  }
+
+  rows = example_pumps.lines()
+  expected = """
+    Verdict: approve
+
+    The village needs 6000 L a day, or 10 L/min.
+    At that rate, the water is predicted to fall to 19.202 m.
+
+    Acceptable pumps:
+    - Deep lever with stainless pipe: 18 pipes of 3 m (10 spare), intake at 54.4 m, lowest water 19.699 m, effort 134 N
+
+    Pumps not accepted:
+    - Direct action: needs its intake at 24.4 m, and reaches 15 m
+
+    Advice:
+    - ph is 6.2, and should be at least 6.5 and at most 8.5
+
+    """
+  expect_output(survey, 0, expected, pumps: "{rows[0]}\n{rows[3]}\n{rows[4]}\n")
+}
+
+test "spare pipes change nothing in a retest" with scenarios {
+  var survey = example_with_spares(2)
+  survey.water.results.retain(each => each.test != "arsenic_mg_l")
+  expect_output(survey, 1, """
+    Verdict: retest
+
+    The village needs 6000 L a day, or 10 L/min.
+    At that rate, the water is predicted to fall to 19.202 m.
+
+    Reasons:
+    - there is no result for arsenic_mg_l
+
+    Pumps not accepted:
+    - Lever with galvanised pipe: would corrode at pH 6.2; it needs at least 6.5
+    - Direct action: needs its intake at 24.4 m, and reaches 15 m
+
+    Advice:
+    - ph is 6.2, and should be at least 6.5 and at most 8.5
+
+    """)
+}
+
+test "the installations under --capacity get their spare pipes" with scenarios {
+  var survey = example_with_spares(2)
+  survey.village.people = 450
+  expect_output(survey, 1, """
+    Verdict: unsuitable
+
+    The village needs 10400 L a day, or 17.34 L/min.
+    At that rate, the water is predicted to fall to 21.553 m.
+
+    Pumps not accepted:
+    - Lever with PVC pipe: gives 16 L/min, less than the village needs
+    - Lever with galvanised pipe: gives 15 L/min, less than the village needs
+    - Lever with galvanised pipe: would corrode at pH 6.2; it needs at least 6.5
+    - Deep lever with stainless pipe: gives 12 L/min, less than the village needs
+    - Direct action: needs its intake at 24.4 m, and reaches 15 m
+
+    Advice:
+    - ph is 6.2, and should be at least 6.5 and at most 8.5
+
+    """)
+
+  expect_capacity(survey, 1, """
+    Capacity: 413 people
+    The borehole alone would allow 522 people (with 523: the test pumped 20 L/min, less than the village needs).
+    The whole village could be served by pumping 10.9 hours a day.
+
+    Capacity of each pump:
+    - Lever with PVC pipe: 413 people, 10 pipes of 2.85 m (2 spare), intake at 29.2 m, lowest water 21.122 m, effort 180 N (with 414: gives 16 L/min, less than the village needs)
+    - Deep lever with stainless pipe: 304 people, 10 pipes of 3 m (2 spare), intake at 30.4 m, lowest water 19.842 m, effort 102 N (with 305: gives 12 L/min, less than the village needs)
+    - Lever with galvanised pipe: nobody (with 1: would corrode at pH 6.2; it needs at least 6.5)
+    - Direct action: nobody (with 1: needs its intake at 24.4 m, and reaches 15 m)
+
+    """)
+}
+
+table SpareSlip | value: Str | message: Str {
+  too_many      | "11"       | "must be 0 to 10"
+  negative      | "-1"       | "must be 0 to 10"
+  fraction      | "1.5"      | "must be a whole number"
+  quoted        | `"1"`      | "must be a whole number"
+  yes           | "true"     | "must be a whole number"
+  no_value      | "null"     | "is null"
+}
+
+test "any other value for spare_pipes is refused by name" with scenarios {
+  slip = each(SpareSlip.all)
+  with_files(example_asking_for(slip.value), example_pumps, () => {
+    expect run_command("s p") == refused("s: \"clearances.spare_pipes\": {slip.message}")
   })
 }

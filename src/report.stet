@@ -107,7 +107,8 @@ fn section(title: Str, items: [Text]) -> Text {
 fn number<D: Decimal>(value: D) -> Text { value.text().without_trailing_zeros() }
 
 fn installation_text(planned: Installation) -> Text {
-  "{planned.pipes.with_noun("pipe", "pipes")} of {number(planned.pump.pipe_m)} m, "
+  spare = if planned.spare_pipes > 0 { " ({planned.spare_pipes} spare)" } else { "" }
+  "{planned.pipes.with_noun("pipe", "pipes")} of {number(planned.pump.pipe_m)} m{spare}, "
     + "intake at {number(planned.intake_m)} m, lowest water {number(planned.lowest_level_m)} m, "
     + "effort {planned.effort_n} N"
 }
