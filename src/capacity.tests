@@ -1,3 +1,4 @@
+import ./installation { SparePipes }
 import ./samples { readings, water_with }
 import ./units
 import ./forecast
@@ -224,30 +225,71 @@ type Small = Int where 0 <= it <= 20
 
 data Design { flow: Small, reach: Small, effort: Small }
 
-test "the capacity is what editing the survey again and again would find" (
+data Drawn {
   people: Small,
   other: Small,
   hours: Small,
   drop: Small,
   is_steepening: Bool,
+  spare_pipes: SparePipes,
   designs: [Design; 3],
-) {
-  var survey = if is_steepening { steepening_survey() } else { samples.survey() }
-  survey.dry_season = forecast.DrySeason { days: 5, drop_m: units.Depth.units(1100 * drop) }
+}
+
+fn Drawn.survey(self) -> Survey {
+  var survey = if @is_steepening { steepening_survey() } else { samples.survey() }
+  survey.dry_season = forecast.DrySeason { days: 5, drop_m: units.Depth.units(1100 * @drop) }
+  survey.clearances.spare_pipes = @spare_pipes
   survey.village = Village {
-    people: 1 + 3 * people,
+    people: 1 + 3 * @people,
     litres_per_person: 300,
-    other_litres: village.Litres.units(2000 * other),
-    pumping_hours: Hours.units(150 - 7 * hours),
+    other_litres: village.Litres.units(2000 * @other),
+    pumping_hours: Hours.units(150 - 7 * @hours),
   }
 
-  pumps = List.filled_by(3, at => Pump {
+  survey
+}
+
+fn Drawn.pumps(self) -> PumpTable {
+  List.filled_by(3, at => Pump {
     ..samples.pump(),
     name: "{at}",
-    flow_l_min: units.Rate.units(200 + 100 * designs[at].flow),
-    max_depth_m: units.Depth.units(45_000 - 1500 * designs[at].reach),
-    max_effort_n: 320 - 10 * designs[at].effort,
+    flow_l_min: units.Rate.units(200 + 100 * @designs[at].flow),
+    max_depth_m: units.Depth.units(45_000 - 1500 * @designs[at].reach),
+    max_effort_n: 320 - 10 * @designs[at].effort,
   })
+}
 
-  expect measure(survey, pumps) == plain_capacity(survey, pumps)
+test "the capacity is what editing the survey again and again would find" (drawn: Drawn) {
+  expect measure(drawn.survey(), drawn.pumps()) == plain_capacity(drawn.survey(), drawn.pumps())
+}
+
+// Works out by hand what the installation would be with its spare pipes taken off.
+fn take_off_spares(edit planned: Installation) {
+  planned.pipes -= planned.spare_pipes
+  planned.spare_pipes = 0
+  rods = planned.pump.pipe_m * planned.pipes
+  planned.intake_m = rods + planned.pump.cylinder_m
+  planned.effort_n = planned.pump.effort(rods, planned.lowest_level_m)
+}
+
+test "spare pipes change no verdict, reason or count, and only add to each installation" (
+  drawn: Drawn,
+) {
+  unspared = Drawn { ..drawn, spare_pipes: 0 }.survey()
+
+  var usual = approval.assess(drawn.survey(), drawn.pumps())
+  if edit usual.verdict is :approve(approved) {
+    for edit planned in approved { take_off_spares(edit planned) }
+  }
+
+  expect usual == approval.assess(unspared, drawn.pumps())
+
+  var found = measure(drawn.survey(), drawn.pumps())
+  if edit found.details is :counted(counts) {
+    for edit each in counts.pumps {
+      if edit each.installation is some(planned) { take_off_spares(edit planned) }
+    }
+  }
+
+  expect found == measure(unspared, drawn.pumps())
 }

@@ -18,6 +18,9 @@ survey["test"]["recovery"] = [
 survey["dry_season"]["days"] = 3650
 json.dump(survey, open("survey.json", "w"))
 
+survey["clearances"]["spare_pipes"] = 10
+json.dump(survey, open("spares.json", "w"))
+
 header, first = open(sys.argv[1] + "/pumps.csv").read().splitlines()[:2]
 rows = [f"{number} {first}" for number in range(500)]
 open("pumps.csv", "w").write("\n".join([header] + rows))
@@ -25,3 +28,6 @@ PY
 
 "$PROGRAM" survey.json pumps.csv > out
 [ "$(grep -c 'intake at 26.35 m' out)" = 500 ] || { head out; exit 1; }
+
+"$PROGRAM" spares.json pumps.csv > out
+[ "$(grep -c '(6 spare), intake at 43.45 m' out)" = 500 ] || { head out; exit 1; }

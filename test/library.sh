@@ -13,7 +13,7 @@ cp "$library/examples/survey.json" "$library/examples/pumps.csv" src/
 cat > src/main.stet <<'STET'
 import csv
 import json
-import charity/borehole { Pump, PumpTable, Survey }
+import charity/borehole { Pump, PumpTable, SparePipes, Survey }
 
 const survey_json: Str = embed "survey.json"
 const pumps_csv: Str = embed "pumps.csv"
@@ -28,9 +28,15 @@ fn main() {
   :counted(counts) = found.details else return
   if found.served is :people(people) { Console.print("{people} of {counts.borehole.people}") }
   for each in counts.pumps { Console.print("{each.people}") }
+
+  asked: SparePipes = 3
+  var cautious = copy survey
+  cautious.clearances.spare_pipes = asked
+  :approve(deeper) = borehole.assess(cautious, pumps).verdict else return
+  for planned in deeper { Console.print("{planned.pipes}, {planned.spare_pipes} spare") }
 }
 STET
 
 stet run > out
 printf '%s\n' 'Lever with PVC pipe: 8' 'Deep lever with stainless pipe: 8' \
-  '413 of 522' 413 304 0 0 | diff - out
+  '413 of 522' 413 304 0 0 '11, 3 spare' '10, 2 spare' | diff - out
