@@ -344,6 +344,7 @@ spec fn is_safe(survey: Survey, planned: Installation) -> Bool {
     and planned.intake_m == planned.pump.pipe_m * planned.pipes + planned.pump.cylinder_m
     and planned.intake_m + survey.clearances.above_bottom_m <= survey.borehole.depth()
     and installation.has_true_effort(planned)
+    and installation.has_right_pipes(planned, survey.borehole, survey.clearances)
 }
 
 spec fn has_a_chance(survey: Survey, design: Pump) -> Bool {

@@ -109,6 +109,19 @@ pub spec fn can_install(
 
 pub spec fn needed_pipes(planned: Installation) -> Int { planned.pipes - planned.spare_pipes }
 
+// Apart from its spares, the pump has the fewest pipes that it can work with. It has no more spares
+// than were asked for, and has fewer only if it couldn't work with any more up to that number.
+pub spec fn has_right_pipes(planned: Installation, hole: Borehole, gaps: Clearances) -> Bool {
+  needed = needed_pipes(planned)
+  planned.spare_pipes <= gaps.spare_pipes
+    and can_install(planned.pump, needed, planned.lowest_level_m, hole, gaps)
+    and every other: Int {
+      if can_install(planned.pump, other, planned.lowest_level_m, hole, gaps) {
+        needed <= other and not (planned.pipes < other <= needed + gaps.spare_pipes)
+      }
+    }
+}
+
 // The effort that the installer is given is the least whole number of newtons that works the pump.
 pub spec fn has_true_effort(planned: Installation) -> Bool {
   rods = planned.intake_m - planned.pump.cylinder_m
@@ -153,6 +166,7 @@ pub fn plan(pump: Pump, level: Depth, hole: Borehole, gaps: Clearances) -> Insta
       and result.lowest_level_m == level
       and result.intake_m.units == result.pipes * pump.pipe_m.units + pump.cylinder_m.units
       and has_true_effort(result)
+      and has_right_pipes(result, hole, gaps)
   }
 
   claim every other: Int {
@@ -164,6 +178,10 @@ pub fn plan(pump: Pump, level: Depth, hole: Borehole, gaps: Clearances) -> Insta
 
   // The most are tried first, as they may pass a screen that fewer would end beside.
   for spare_pipes in reverse 1..gaps.spare_pipes + 1 {
+    invariant every other in fewest + spare_pipes..=fewest + gaps.spare_pipes {
+      not can_install(pump, other, level, hole, gaps)
+    }
+
     pipes = fewest + spare_pipes
     intake = pump.intake_depth(pipes)
     if intake + gaps.above_bottom_m > hole.depth() { continue }
