@@ -1,6 +1,6 @@
 // The library's entry point: `assess` gives the verdict on a survey, and the pumps that suit it.
 import ./forecast
-import ./installation { Installation, Obstacle, needed_pipes }
+import ./installation { Clearances, Installation, Obstacle, SparePipes, needed_pipes }
 import ./pump { Corrosion, Pump, PumpTable }
 import ./pumping_test { Flaw }
 import ./survey { Survey }
@@ -556,5 +556,44 @@ pub proof fn any_table_lists(survey: Survey, pumps: PumpTable, planned: Installa
     } by {
       installation.has_one_true_effort(other, planned)
     }
+  }
+}
+
+pub spec fn with_spares(survey: Survey, spare_pipes: SparePipes) -> Survey {
+  Survey { ..survey, clearances: Clearances { ..survey.clearances, spare_pipes } }
+}
+
+pub proof fn spares_change_no_rule(survey: Survey, spares: SparePipes, design: Pump) {
+  spec other = with_spares(survey, spares)
+
+  claim is_approvable(other, design) == is_approvable(survey, design)
+  claim may_suit(other, design) == may_suit(survey, design)
+}
+
+// Spare pipes never change the verdict, or which pumps are accepted.
+pub proof fn spares_change_no_verdict(survey: Survey, pumps: PumpTable, spares: SparePipes) {
+  spec other = with_spares(survey, spares)
+
+  claim if assess(survey, pumps) returns one and assess(other, pumps) returns two {
+    (one.verdict is :approve(_)) == (two.verdict is :approve(_))
+      and (one.verdict is :unsuitable) == (two.verdict is :unsuitable)
+      and every design in pumps { approves(one, design) == approves(two, design) }
+  }
+
+  prove every design in pumps {
+    is_approvable(other, design) == is_approvable(survey, design)
+      and may_suit(other, design) == may_suit(survey, design)
+  } by {
+    spares_change_no_rule(survey, spares, design)
+  }
+
+  if assess(survey, pumps) returns one and assess(other, pumps) returns two {
+    prove every design in pumps { approves(one, design) == approves(two, design) } by {
+      any_table_approves(survey, pumps, design)
+      any_table_approves(other, pumps, design)
+    }
+
+    prove (one.verdict is :approve(_)) == any design in pumps { approves(one, design) }
+    prove (two.verdict is :approve(_)) == any design in pumps { approves(two, design) }
   }
 }
