@@ -559,24 +559,26 @@ pub proof fn any_table_lists(survey: Survey, pumps: PumpTable, planned: Installa
   }
 }
 
-pub spec fn with_spares(survey: Survey, spare_pipes: SparePipes) -> Survey {
+spec fn with_spares(survey: Survey, spare_pipes: SparePipes) -> Survey {
   Survey { ..survey, clearances: Clearances { ..survey.clearances, spare_pipes } }
 }
 
-pub proof fn spares_change_no_rule(survey: Survey, spares: SparePipes, design: Pump) {
+proof fn spares_change_no_rule(survey: Survey, spares: SparePipes, design: Pump) {
   spec other = with_spares(survey, spares)
 
   claim is_approvable(other, design) == is_approvable(survey, design)
   claim may_suit(other, design) == may_suit(survey, design)
 }
 
-// Spare pipes never change the verdict, or which pumps are accepted.
+// Spare pipes never change the verdict, or which pumps are accepted. That holds for a village of
+// any size, so the same numbers of people can be served, by each pump and by the borehole alone.
 pub proof fn spares_change_no_verdict(survey: Survey, pumps: PumpTable, spares: SparePipes) {
   spec other = with_spares(survey, spares)
 
   claim if assess(survey, pumps) returns one and assess(other, pumps) returns two {
     (one.verdict is :approve(_)) == (two.verdict is :approve(_))
       and (one.verdict is :unsuitable) == (two.verdict is :unsuitable)
+      and one.findings.is_empty() == two.findings.is_empty()
       and every design in pumps { approves(one, design) == approves(two, design) }
   }
 
