@@ -592,7 +592,7 @@ pub proof fn spares_change_no_verdict(survey: Survey, pumps: PumpTable, spares: 
   if assess(survey, pumps) returns one and assess(other, pumps) returns two {
     prove every design in pumps { approves(one, design) == approves(two, design) } by {
       any_table_approves(survey, pumps, design)
-      any_table_approves(other, pumps, design)
+      any_table_approves(other, pumps, design)  // Both reports go by `is_approvable` alone.
     }
 
     prove (one.verdict is :approve(_)) == any design in pumps { approves(one, design) }

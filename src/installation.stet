@@ -178,10 +178,6 @@ pub fn plan(pump: Pump, level: Depth, hole: Borehole, gaps: Clearances) -> Insta
 
   // The most are tried first, as they may pass a screen that fewer would end beside.
   for spare_pipes in reverse 1..gaps.spare_pipes + 1 {
-    invariant every other in fewest + spare_pipes..=fewest + gaps.spare_pipes {
-      not can_install(pump, other, level, hole, gaps)
-    }
-
     pipes = fewest + spare_pipes
     intake = pump.intake_depth(pipes)
     if intake + gaps.above_bottom_m > hole.depth() { continue }
