@@ -93,3 +93,4 @@
 - Numbers are refused, and never rounded, if they are too fine or far beyond any hand pump: depths
   go by millimetres to 2,000 m, a pipe is 0.1 to 100 m, and a dry season is at most 3,650 days. The
   message gives the range.
+- `spare_pipes`, like the other whole numbers, is refused if it is written with a point, even as `1.0`.

@@ -41,6 +41,29 @@ pub fn pipes_to_order(survey: Survey, pumps: PumpTable) -> List<Text> {
 }
 ```
 
+## Spare pipes
+In a bad year the water falls further than anyone allowed for. To hang more pipes than the fewest that
+would do, add `spare_pipes` to the survey. It is a whole number from 0 to 10, and 0 if it is left out.
+
+    "clearances": { "below_water_m": 2, "above_bottom_m": 3, "spare_pipes": 1 }
+
+```
+- Lever with PVC pipe: 9 pipes of 2.85 m (1 spare), intake at 26.35 m, lowest water 20.668 m, effort 172 N
+```
+
+The line gives the total, and its intake and effort are those of all the pipes. So do the lines under
+`--capacity`. Spare pipes never change the verdict, which pumps are accepted, the lowest water or how
+many people can be served. A depth or an effort that is quoted against a pump counts none.
+
+**A pump gets fewer spares than you asked for if that many wouldn't fit,** so go by the number in
+brackets. It gets the most that leave it clear of the bottom, with its cylinder not beside a screen,
+narrower than the casing, and within its reach and effort. If that is none, the line has no brackets.
+On the example, asking for 3 gives the stainless pump 2, since a third would put its intake in the
+screen. Asking for 6 gives it all 6, and hangs it below the screen.
+
+In the library, an `Installation`'s `pipes` is the total, and `spare_pipes` is how many of them are
+spare.
+
 ## How many people it can serve
 `--capacity` prints the usual report, exits with the same code, and adds this. Here the example's
 village has 450 people, and two of the pumps are left out.
@@ -85,7 +108,8 @@ measuring the rate until the pump stops.** Either mistake can get a poor borehol
 is refused if any pumping or recovery reading is more than 0.5 m above the rest level, as drawdowns
 often are.
 
-The survey is JSON. Start from [examples/survey.json](examples/survey.json), which has every field.
+The survey is JSON. Start from [examples/survey.json](examples/survey.json), which has every field
+but `spare_pipes`.
 
 | Part | What it holds |
 |-|-|
@@ -95,7 +119,7 @@ The survey is JSON. Start from [examples/survey.json](examples/survey.json), whi
 | `dry_season` | Its days, and how much further the rest level would fall after the day of the test |
 | `village` | People, litres for each, any other litres, and the hours of pumping in a day |
 | `water` | Limits and results, matched by name and in the same unit. A limit is required unless `is_required` is false. Corrosion goes by the results named `ph` and `chloride_mg_l`. For "below detection", enter the detection limit, or 0 for a count |
-| `clearances` | The margin of water above the intake, and the room to leave below it |
+| `clearances` | The margin of water above the intake, the room to leave below it, and any [spare pipes](#spare-pipes) |
 
 The pump table is CSV, like [examples/pumps.csv](examples/pumps.csv). `cylinder_m` is from the end of
 the last pipe to the intake, `width_mm` is the widest part below ground, and `max_depth_m` is the
@@ -121,7 +145,7 @@ deepest that the intake may be. Leave a corrosion limit blank if the pump has no
 4. **A pump** must be fast enough for the village, and no faster than the test. It gets the fewest
    whole pipes that put its intake below its lowest level by the margin, clear of the bottom, with
    its cylinder not beside a screen. There it must pass the casing, and be within its reach, effort
-   and corrosion limits.
+   and corrosion limits. Any spare pipes are added after that.
 
 The verdict is `approve` if the first three hold and a pump suits. It is `retest` if all that stands
 in the way is a test that was flawed, slow or went below the inflow, a missing result or a curable
@@ -173,7 +197,9 @@ Proved, for each call of `assess` that returns:
   effort and corrosion limits. Its stated effort is the least whole number of newtons that bears the
   rods and the water, through the lever and less friction.
 - A borehole that meets every rule is approved if a pump suits it, with each pump that does, on the
-  fewest pipes.
+  fewest pipes apart from its spares.
+- A pump has no more spare pipes than were asked for, and the most up to that number with which it
+  can be installed. All that is said above of its depth, reach and effort counts them.
 - The verdict is `unsuitable` exactly when the borehole is ruled out, or every pump is. A borehole is
   ruled out by running dry, by poor recovery in an adequate test, or by a failed required water test
   that isn't curable. A pump is ruled out by being too slow, by a result beyond its corrosion limits,
@@ -199,6 +225,8 @@ Proved, for each call of `measure_capacity` that returns:
   none up to 24 would.
 
 Also proved:
+- For a village of any size, spare pipes never change the verdict, which pumps are approved, or
+  whether there is a reason against the borehole.
 - `assess` and `measure_capacity` always end, and can only panic at the check on the forecast that is
   named below.
 - Apart from `--help`, the command exits with 0 only if the files that it read were approved, and
@@ -216,6 +244,8 @@ Only tested:
 - **That no larger count would pass,** beyond the next one. Rounding can let one do so. Capacities are
   compared with trying every count, on generated surveys. So are the reasons in brackets, the order
   of ties, and the choice between "nobody" and "unknown until a retest".
+- That the counts and hours under `--capacity`, and each reason and objection, come out the same with
+  spare pipes as without.
 - The defaults, reading the files, the other exit codes, and wording the report.
 
 Checked at run time:
