@@ -178,41 +178,52 @@ it will. The sum never changes the answer for the village, or a pump, that has i
 - The forecast can't foresee a neighbour's pumping, or a boundary that the test never reached.
 
 ## What is proved, and what is tested
+Two limits apply throughout:
+- **The predicted level isn't proved to be right.** It is proved to allow for the seasonal drop and the
+  test's drawdown, but what a season of pumping adds is only tested. The proofs would still hold if
+  that were nothing, or far too much.
+- **The printed report isn't proved to be right.** That it gives the library's verdict and figures is
+  only tested.
+
 Proved, for each call of `assess` that returns:
 - An approved intake is below the predicted lowest level by at least the margin.
-- Its depth is a whole number of pipes plus the cylinder. It is clear of the bottom and the screens,
-  and the pump is narrower than all the casing above it.
+- Its depth is a whole number of pipes plus the cylinder. It leaves the room that was asked for above
+  the bottom, the cylinder isn't beside a screen, and the pump is narrower than all the casing above it.
 - Nothing is approved with a failed or missing required water test.
-- Nothing is approved on a test that was too short, sparse, unsteady or slow, or showed no drawdown.
-  Its steadiness and speed are judged by the rates that are listed, even if there is only one.
+- Nothing is approved on a test that was too short, sparse or unsteady by the survey's `criteria`,
+  however lax they are, or that was slower than the village needs, or showed no drawdown. Steadiness
+  and speed go by the rates that are listed, even if there is only one.
 - Nothing is approved on a test with a pumping reading below the main inflow. That is given as a
   reason exactly when there is such a reading and the borehole isn't found to run dry.
-- Nothing is approved unless the last reading within the pumping's length of time was after minute
-  0, and had regained the survey's share of the drawdown or was at most 0.05 m below rest. Poor
-  recovery is only reported if a reading at or after that time had done neither.
-- The level that is predicted for the village, or for an approved pump, is at least the rest level,
-  the whole seasonal drop, and the test's deepest drawdown scaled to that rate. For an approval,
-  neither is below the main inflow.
+- Nothing is approved unless the water came back in as long as it was pumped. The last recovery reading
+  in that time must be after minute 0, and have regained the survey's share of the drawdown or be at
+  most 0.05 m below rest. Poor recovery is only reported if a reading at or after the end of that time
+  shows that the water wasn't back.
+- The level that is predicted for the village, or for an approved pump, is at least as deep as the rest
+  level, plus the whole seasonal drop, plus the test's deepest drawdown scaled to the village's or the
+  pump's rate. For an approval, neither level is below the main inflow.
 - An approved pump is fast enough for the village, no faster than the test, and within its reach,
   effort and corrosion limits. Its stated effort is the least whole number of newtons that bears the
   rods and the water, through the lever and less friction.
 - A borehole that meets every rule is approved if a pump suits it, with each pump that does, on the
   fewest pipes apart from its spares.
-- A pump has no more spare pipes than were asked for, and the most up to that number with which it
-  can be installed. All that is said above of its depth, reach and effort counts them.
-- The verdict is `unsuitable` exactly when the borehole is ruled out, or every pump is. A borehole is
-  ruled out by running dry, by poor recovery in an adequate test, or by a failed required water test
-  that isn't curable. A pump is ruled out by being too slow, by a result beyond its corrosion limits,
-  by its own forecast if that leaves it no place to work, or, if it has none, by the two steps above.
-  Whatever is neither approved nor ruled out gets `retest`.
-- A borehole whose readings show, by the sum above, that it runs dry is always `unsuitable`. A flawed
-  or slow test gives no predicted level, and has running dry among the borehole's reasons only when
-  that sum shows it. The sum never rules out a village or a pump that has its own forecast.
+- A pump gets the most spare pipes that fit, and never more than were asked for. The rules above on its
+  depth, width, reach and effort count them.
+- The verdict is `unsuitable` exactly when the borehole is ruled out, or every pump is. Whatever is
+  neither approved nor ruled out gets `retest`.
+  - A borehole is ruled out by running dry, by poor recovery in an adequate test, or by a failed
+    required water test that isn't curable.
+  - A pump is ruled out if it is too slow, a result is beyond its corrosion limits, or its forecast
+    leaves it no place to work. One with no forecast goes by the two steps in "How it decides".
+- A borehole is always `unsuitable` if the sum in "How it decides" shows that it runs dry. A flawed or
+  slow test gives no predicted level, so only that sum can give running dry as a reason against it.
+  The sum never rules out a village or a pump that has its own forecast.
 - A `retest` is only given if some pump could be installed with the water at the rest level plus the
   seasonal drop, and the sum at that pump's flow isn't below the main inflow.
 - Each rejected pump has a reason, and so does each verdict other than `approve`.
 
-Proved, for each call of `measure_capacity` that returns:
+`measure_capacity` tries copies of the survey with other people or hours. That nothing else changes in
+those copies is only tested. Given that, this is proved for each call that returns:
 - With a pump's capacity in the survey, `assess` approves that pump with the very same installation.
   With one more person it doesn't, unless the count stopped at 1000000.
 - Nobody is counted on an inadequate test, or with a failed or missing required water test. The
@@ -221,8 +232,8 @@ Proved, for each call of `measure_capacity` that returns:
   pump's capacity is at least the village's size exactly when that pump is approved for the village.
 - With the borehole's own count there is no reason against it, and with one more there is, unless the
   count stopped.
-- The longer hours are the fewest that get the village approved, and are only said not to help if
-  none up to 24 would.
+- The longer hours are the fewest above the survey's that get the village approved, and are only said
+  not to help if none up to 24 would.
 
 Also proved:
 - For a village of any size, spare pipes never change the verdict, which pumps are approved, or
@@ -234,19 +245,19 @@ Also proved:
   report. That holds with or without `--capacity`.
 
 Only tested:
-- **The drawdown that the season adds to the test's, and so the predicted level itself.** The proofs
-  take that level as it comes, and would hold if the season added no drawdown. It is compared with a
-  plain version on generated readings, and with Theis's exact solution for an ideal aquifer, but not
-  with any real borehole. A longer season, more people or a worse recovery is tested never to give a
-  shallower level.
+- **The drawdown that the season adds to the test's, and so the predicted level itself.** It is
+  compared with a plain version on generated readings, and with Theis's exact solution for an ideal
+  aquifer, but not with any real borehole. A longer season, more people or a worse recovery is tested
+  never to give a shallower level.
 - The constants and units in the formula for effort, which are compared with the formula in SI units.
 - The rest of the reasons that are given, their order and figures, and the advice.
-- **That no larger count would pass,** beyond the next one. Rounding can let one do so. Capacities are
-  compared with trying every count, on generated surveys. So are the reasons in brackets, the order
-  of ties, and the choice between "nobody" and "unknown until a retest".
+- **That a capacity is the very largest count that passes.** One more person is proved to fail, but
+  rounding can let a still larger count pass. Capacities are compared with trying every count, on
+  generated surveys. So are the reasons in brackets, the order of ties, and the choice between
+  "nobody" and "unknown until a retest".
 - That the counts and hours under `--capacity`, and each reason and objection, come out the same with
   spare pipes as without.
-- The defaults, reading the files, the other exit codes, and wording the report.
+- The defaults, reading the files, and the other exit codes.
 
 Checked at run time:
 - Ranges, the order of readings, that no level is below the bottom or over 0.5 m above rest, and a
