@@ -776,3 +776,79 @@ test "any other value for spare_pipes is refused by name" with scenarios {
     expect run_command("s p") == refused("s: \"clearances.spare_pipes\": {slip.message}")
   })
 }
+
+// The example survey, with these in place of its pumping readings after minute 120.
+fn example_ending_with(late: [(Minutes, Depth)]) -> Survey {
+  var survey = json.decode<Survey>(example_survey)
+  survey.test.pumping = survey.test.pumping.filter(each => each.minute <= 120) + readings(late)
+  survey
+}
+
+test "a plunge in the last fifth of the test sets the trend" with scenarios {
+  survey = example_ending_with([(200, 16.92), (210, 17.7), (220, 18.5), (230, 19.3), (240, 20)])
+  expect_output(survey, 1, """
+    Verdict: unsuitable
+
+    The village needs 6000 L a day, or 10 L/min.
+    At that rate, the water is predicted to fall to 47.937 m.
+
+    Reasons:
+    - the water would fall below the main inflow at 35 m
+
+    Pumps not accepted:
+    - Lever with PVC pipe: would draw the water down to 48.942 m, below the main inflow
+    - Lever with galvanised pipe: would draw the water down to 48.951 m, below the main inflow
+    - Lever with galvanised pipe: would corrode at pH 6.2; it needs at least 6.5
+    - Deep lever with stainless pipe: would draw the water down to 48.58 m, below the main inflow
+    - Direct action: would draw the water down to 48.754 m, below the main inflow
+
+    Advice:
+    - ph is 6.2, and should be at least 6.5 and at most 8.5
+
+    """)
+}
+
+test "a dip in the last minutes is spread over the last tenth of the test" with scenarios {
+  expect_output(example_ending_with([(180, 16.88), (230, 16.98), (240, 17.3)]), 0, """
+    Verdict: approve
+
+    The village needs 6000 L a day, or 10 L/min.
+    At that rate, the water is predicted to fall to 23.577 m.
+
+    Acceptable pumps:
+    - Lever with PVC pipe: 10 pipes of 2.85 m, intake at 29.2 m, lowest water 24.921 m, effort 203 N
+    - Deep lever with stainless pipe: 9 pipes of 3 m, intake at 27.4 m, lowest water 24.079 m, effort 110 N
+
+    Pumps not accepted:
+    - Lever with galvanised pipe: would corrode at pH 6.2; it needs at least 6.5
+    - Direct action: needs its intake at 27.4 m, and reaches 15 m
+
+    Advice:
+    - ph is 6.2, and should be at least 6.5 and at most 8.5
+
+    """)
+}
+
+test "a slightly shallower last reading doesn't hide a plunge" with scenarios {
+  survey = example_ending_with([(180, 18.5), (210, 20), (240, 22), (245, 21)])
+  expect_output(survey, 1, """
+    Verdict: unsuitable
+
+    The village needs 6000 L a day, or 10 L/min.
+    At that rate, the water is predicted to fall to 41.91 m.
+
+    Reasons:
+    - the water would fall below the main inflow at 35 m
+
+    Pumps not accepted:
+    - Lever with PVC pipe: would draw the water down to 43.779 m, below the main inflow
+    - Lever with galvanised pipe: would draw the water down to 43.6 m, below the main inflow
+    - Lever with galvanised pipe: would corrode at pH 6.2; it needs at least 6.5
+    - Deep lever with stainless pipe: would draw the water down to 42.765 m, below the main inflow
+    - Direct action: would draw the water down to 44.008 m, below the main inflow
+
+    Advice:
+    - ph is 6.2, and should be at least 6.5 and at most 8.5
+
+    """)
+}
