@@ -144,43 +144,46 @@ test "the forecast is within 2 cm of an ideal aquifer that is pumped every day" 
 }
 
 type Time = Int where 0 <= it <= 24
+type TensOfMinutes = Int where 1 <= it <= 30
 type Centimetres = Int where 0 <= it <= 3000
 type People = Int where 1 <= it <= 14_400
 
-// Readings on the half hour, so that they often fall at the ends of the windows that the rules
-// give.
-fn half_hourly(levels: [(Time, Centimetres)]) -> List<Reading> {
-  var ordered = readings(levels.map(((time, level)) => {
-    (Minutes.units(3000 * time), Depth.units(10 * level))
+// Readings at round times, so that they often fall at the ends of the windows that the rules give.
+fn in_order(levels: [(Int, Centimetres)]) -> List<Reading> {
+  var ordered = readings(levels.map(((minute, level)) => {
+    (Minutes.units(100 * minute), Depth.units(10 * level))
   })).sorted_by(each => each.minute)
 
   ordered.dedup_by(each => each.minute)
   ordered
 }
 
-// Five hours of pumping at 20 L/min from a rest level of 10 m, with any levels at all.
+// Five hours of pumping at 20 L/min from a rest level of 10 m, with any levels at all. Its
+// pumping readings are timed back from the stop, and its recovery's are in half hours.
 fn odd_test(
   end: Centimetres,
-  pumping: [(Time, Centimetres)],
+  pumping: [(TensOfMinutes, Centimetres)],
   recovery: [(Time, Centimetres)],
 ) -> PumpingTest {
   PumpingTest {
     rest_level_m: 10,
     rates_l_min: [21, 20],
-    pumping: half_hourly(pumping.filter(((time, _)) => time < 10) + [(10, end)]),
-    recovery: half_hourly(recovery),
+    pumping: in_order(pumping.map(((early, level)) => (300 - 10 * early, level)) + [(300, end)]),
+    recovery: in_order(recovery.map(((time, level)) => (30 * time, level))),
   }
 }
 
 // The forecast for an `odd_test`, as README.md and NOTES.md give it, with none of the code's
 // helpers.
 fn plain_level(test: PumpingTest, season: DrySeason, litres: F64, rate: F64) -> F64 {
-  end = F64(test.pumping[test.pumping.size - 1].level_m)
   var drawdown = 0.0, trend = 0.0
-  for reading in test.pumping {
+  for at, reading in test.pumping {
     (minute, level) = (F64(reading.minute), F64(reading.level_m))
     drawdown = max(drawdown, level - 10.0)
-    if 150.0 <= minute <= 240.0 { trend = max(trend, (end - level) / (300.0 / minute).ln()) }
+    if minute < 150.0 { continue }
+    for later in test.pumping[at + 1..] {
+      trend = max(trend, (F64(later.level_m) - level) / (300.0 / min(minute, 270.0)).ln())
+    }
   }
 
   for at, reading in test.recovery {
@@ -204,7 +207,7 @@ fn plain_level(test: PumpingTest, season: DrySeason, litres: F64, rate: F64) -> 
 
 test "the forecast is a plain version's, rounded down the hole" (
   end: Centimetres,
-  pumping: List<(Time, Centimetres)>,
+  pumping: List<(TensOfMinutes, Centimetres)>,
   recovery: List<(Time, Centimetres)>,
   season: DrySeason,
   people: People,
@@ -221,7 +224,7 @@ test "the forecast is a plain version's, rounded down the hole" (
 
 test "a longer season, more people or a worse recovery never gives a shallower level" (
   end: Centimetres,
-  pumping: List<(Time, Centimetres)>,
+  pumping: List<(TensOfMinutes, Centimetres)>,
   recovery: List<(Time, Centimetres)>,
   season: DrySeason,
   people: People,
@@ -236,4 +239,24 @@ test "a longer season, more people or a worse recovery never gives a shallower l
   if test.recovery.is_empty() { return }
   test.recovery[worsened % test.recovery.size].level_m += 1
   expect lowest_level(test, season, village, 20) >= level
+}
+
+// A run that is twice the test has its whole second half over again, on a scale of tenfolds. One
+// that is a quarter longer has its last fifth, and one that is a ninth longer has its last tenth.
+test "whatever the water fell late in the test, it is forecast to fall again in a longer run" (
+  end: Centimetres,
+  pumping: List<(TensOfMinutes, Centimetres)>,
+  recovery: List<(Time, Centimetres)>,
+) {
+  test = odd_test(end, pumping, recovery)
+  stretches: List<(Minutes, Int)> = [(150, 12_000), (240, 7500), (270, 6667)]
+  for (from, litres) in stretches {
+    level = lowest_level(test, one_day, village_using(litres), 20)
+    late = test.pumping.filter(reading => reading.minute >= from)
+    for at, earlier in late {
+      for later in late[at + 1..] {
+        expect level >= later.level_m + (later.level_m - earlier.level_m)
+      }
+    }
+  }
 }
