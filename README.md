@@ -141,6 +141,10 @@ deepest that the intake may be. Leave a corrosion limit blank if the pump has no
    along the steepest trend in its late pumping or its recovery (the Cooper-Jacob method), and scaled
    to the rate. It is worked out for the village's rate and for each pump's, and must not be below
    the main water strike.
+
+   The pumping gives a trend for every reading from half way on, but the last. Each runs to the
+   deepest level read after it, as if that were read at the stop. A reading later than nine tenths of
+   the way counts as taken at nine tenths.
 3. **The water** must have a result for each required test, and every such result must pass.
 4. **A pump** must be fast enough for the village, and no faster than the test. It gets the fewest
    whole pipes that put its intake below its lowest level by the margin, clear of the bottom, with
@@ -169,6 +173,10 @@ With no pump left, the verdict is `unsuitable`. A `retest` means that some pump 
 it will. The sum never changes the answer for the village, or a pump, that has its own forecast.
 
 ## What it can't tell
+- **Readings can't tell noise from a trend,** so noise late in the pumping deepens the forecast. On
+  the example, a dip of 0.3 m in the last ten minutes takes it from 19.202 m to 23.577 m.
+- **A plunge in the last minutes is understated,** since it is spread over the last tenth of the test.
+  If the water is falling fast at the end, keep pumping.
 - **Readings can't tell a natural fall from an aquifer that is running out.** Either steepens the
   trend. So a small, closed aquifer can be approved though the village would soon empty it, and a
   natural fall that is read a week later can make a good borehole `unsuitable`.
@@ -248,7 +256,7 @@ Only tested:
 - **The drawdown that the season adds to the test's, and so the predicted level itself.** It is
   compared with a plain version on generated readings, and with Theis's exact solution for an ideal
   aquifer, but not with any real borehole. A longer season, more people or a worse recovery is tested
-  never to give a shallower level.
+  never to give a shallower level, and a fall late in the test to be repeated in a longer run.
 - The constants and units in the formula for effort, which are compared with the formula in SI units.
 - The rest of the reasons that are given, their order and figures, and the advice.
 - **That a capacity is the very largest count that passes.** One more person is proved to fail, but

@@ -38,18 +38,31 @@ fn cycles_between(earlier: Minutes, later: Hundredths) -> F64 {
 fn slope(test: PumpingTest) -> F64 {
   proved require test.duration() > 0
 
-  end = test.pumping.last() else return 0.0
-  var steepest = 0.0
-  for reading in test.pumping {
-    if not test.is_late(reading) { continue }
-    cycles = cycles_between(reading.minute, end.minute)
-    steepest = max(steepest, F64(end.level_m - reading.level_m) / cycles)
-  }
-
   max(
-    steepest,
+    pumping_slope(test),
     max(recovery_slope(test, test.timely_recovery()), recovery_slope(test, test.recovery.last())),
   )
+}
+
+// The steepest slope from any reading in the second half to the deepest level after it, as if that
+// were read at the stop. Earlier readings would hide a late steepening.
+fn pumping_slope(test: PumpingTest) -> F64 {
+  proved require test.duration() > 0
+
+  end = test.pumping.last() else return 0.0
+
+  // A fall is spread over at least the last tenth, or a centimetre near the end would skew it.
+  last_tenth = cycles_between(9, 10)
+
+  var steepest = 0.0, deepest_after = end.level_m
+  for reading in reverse test.pumping[..test.pumping.size - 1] {
+    if reading.minute * 2 < end.minute { break }
+    cycles = max(last_tenth, cycles_between(reading.minute, end.minute))
+    steepest = max(steepest, F64(deepest_after - reading.level_m) / cycles)
+    deepest_after = max(deepest_after, reading.level_m)
+  }
+
+  steepest
 }
 
 // The slope that would leave this much drawdown, this long after the pump stopped.

@@ -73,9 +73,9 @@ pub fn PumpingTest.drawdown(self) -> Depth {
   if deepest.level_m > @rest_level_m { deepest.level_m - @rest_level_m } else { 0 }
 }
 
-// The trend is measured from readings between half and four fifths of the way through. Earlier ones
-// would hide a late steepening, and later ones are so near the end that a centimetre would skew it.
-pub fn PumpingTest.is_late(self, reading: Reading) -> Bool {
+// A test needs a reading between half and four fifths of the way through, so that its trend never
+// rests on the last few minutes alone.
+fn PumpingTest.is_late(self, reading: Reading) -> Bool {
   reading.minute > 0 and reading.minute * 2 >= @duration() and reading.minute * 5 <= @duration() * 4
 }
 
