@@ -852,3 +852,51 @@ test "a slightly shallower last reading doesn't hide a plunge" with scenarios {
 
     """)
 }
+
+fn rose_at(minute: Int) -> Text {
+  "the water rose during pumping at minute {minute}; check the readings and the test pump"
+}
+
+test "a test pump that falters at the end gets a retest" with scenarios {
+  survey = example_ending_with([(180, 18.5), (210, 20), (240, 22), (245, 19)])
+  expect_output(survey, 1, """
+    Verdict: retest
+
+    The village needs 6000 L a day, or 10 L/min.
+
+    Reasons:
+    - the water rose during pumping at minute 245; check the readings and the test pump
+
+    Pumps not accepted:
+    - Lever with PVC pipe: can't be judged until the pumping test is repeated
+    - Lever with galvanised pipe: can't be judged until the pumping test is repeated
+    - Lever with galvanised pipe: would corrode at pH 6.2; it needs at least 6.5
+    - Deep lever with stainless pipe: can't be judged until the pumping test is repeated
+    - Direct action: needs its intake at 18.4 m, and reaches 15 m
+
+    Advice:
+    - ph is 6.2, and should be at least 6.5 and at most 8.5
+
+    """)
+}
+
+test "a pause in pumping doesn't condemn a good borehole" with scenarios {
+  expect_retest(example_ending_with([(180, 13.9), (240, 17)]), [rose_at(180)])
+}
+
+test "a test pump that broke down doesn't pass for a full test" with scenarios {
+  levels: List<Depth> = [14.63, 14.93, 15.23, 15.53, 15.8, 16.1, 12.3, 12.1, 12.05, 12]
+  expect_retest(pumped([20.5, 20, 21], levels, recovered_to: 12), [rose_at(60)])
+}
+
+test "a rise is one reason, after the test's other flaws and before its speed" with scenarios {
+  var survey = example_ending_with([(180, 13.9), (200, 17), (230, 14)])
+  survey.test.rates_l_min = [5]
+  survey.test.recovery = []
+  expect_retest(survey, [
+    too_short,
+    "the readings don't show whether the water came back in as long as it was pumped",
+    rose_at(180),
+    too_slow,
+  ])
+}
