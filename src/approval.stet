@@ -420,6 +420,14 @@ pub fn assess(survey: Survey, pumps: PumpTable) -> Assessment {
     every reading in survey.test.pumping { reading.level_m <= survey.borehole.main_inflow_m }
   }
 
+  // A test pump that faltered gets no borehole approved, and none condemned for its trend or its
+  // recovery.
+  claim if pumping_test.water_rose(survey.test, survey.criteria) {
+    result.verdict is not :approve(_)
+      and result.lowest_level_m is none
+      and not result.findings.has(:poor_recovery)
+  }
+
   // No good borehole is turned down, and no pump that suits it is left out or set too deep.
   claim every design in pumps {
     every pipes: Int {

@@ -84,6 +84,22 @@ fn PumpingTest.has_steady_rate(self, criteria: Criteria) -> Bool {
   @rates_l_min.all(rate => (rate - slowest) * 100 <= rate * criteria.max_rate_spread_percent)
 }
 
+// The reading is above an earlier one from minute 10 on, both by more than 0.2 m and by more than
+// the share of that one's drawdown that the rate may vary by.
+spec fn shows_a_rise(test: PumpingTest, criteria: Criteria, reading: Reading) -> Bool {
+  any earlier in test.pumping {
+    rise = earlier.level_m.units - reading.level_m.units
+    drawdown = earlier.level_m.units - test.rest_level_m.units
+    10 <= earlier.minute < reading.minute
+      and rise > 200
+      and rise * 100 > drawdown * criteria.max_rate_spread_percent
+  }
+}
+
+pub spec fn water_rose(test: PumpingTest, criteria: Criteria) -> Bool {
+  any reading in test.pumping { shows_a_rise(test, criteria, reading) }
+}
+
 // The level is at most 5 cm below rest, or has made up the required share of some pumping reading's
 // drawdown.
 spec fn has_regained(test: PumpingTest, criteria: Criteria, level: Depth) -> Bool {
