@@ -33,6 +33,7 @@
 17. Spare pipes never change the verdict, which pumps are accepted, or how many people can be served.
 18. The intake and the effort on a line are those of all the pipes on that line.
 19. A survey that asks for no spare pipes gets the fewest pipes, and no mention of spares.
+20. No borehole is approved on a test whose water rose during pumping by more than README.md allows.
 
 ## Other rules
 - The defaults for an adequate test are ours, and come from no national standard.

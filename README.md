@@ -133,6 +133,11 @@ deepest that the intake may be. Leave a corrosion limit blank if the pump has no
    still counts in the trend. A recovery reading at minute 0 is accepted, but never shows that the
    water came back.
 
+   The water must not rise during pumping. The test is flawed if a pumping reading is above an earlier
+   one both by more than 0.2 m and by more than `max_rate_spread_percent` of that earlier one's
+   drawdown. Readings before minute 10, while the rate is being set, are left out of this check. The
+   first such reading is named, after the test's other flaws.
+
    No pumping reading may be below the main inflow, though one may be at it. A retest can clear that,
    and the predicted level and any poor recovery are still reported. The reason is left out if the
    borehole runs dry anyway.
@@ -182,6 +187,8 @@ it will. The sum never changes the answer for the village, or a pump, that has i
   natural fall that is read a week later can make a good borehole `unsuitable`.
 - **A test pump that sucks air above the inflow isn't noticed.** The level holds at its intake, and
   the listed rates are believed.
+- **A test pump that falters is only noticed if the water rises enough,** from minute 10 on. One that
+  slows just enough to hold the level is believed.
 - **Drawdowns can pass for levels if the rest level is shallow,** since none is then far above it.
 - The forecast can't foresee a neighbour's pumping, or a boundary that the test never reached.
 
@@ -201,6 +208,8 @@ Proved, for each call of `assess` that returns:
 - Nothing is approved on a test that was too short, sparse or unsteady by the survey's `criteria`,
   however lax they are, or that was slower than the village needs, or showed no drawdown. Steadiness
   and speed go by the rates that are listed, even if there is only one.
+- Nothing is approved on a test whose water rose during pumping by more than "How it decides" allows.
+  Such a test gives no predicted level, and is never said to show poor recovery.
 - Nothing is approved on a test with a pumping reading below the main inflow. That is given as a
   reason exactly when there is such a reading and the borehole isn't found to run dry.
 - Nothing is approved unless the water came back in as long as it was pumped. The last recovery reading

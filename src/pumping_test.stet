@@ -40,6 +40,7 @@ pub type Flaw =
   | unsteady_rate
   | no_drawdown
   | unclear_recovery
+  | water_rose(minute: Minutes)
 
 fn last_minute(readings: [Reading]) -> Minutes {
   if readings.last() is some(reading) { reading.minute } else { 0 }
@@ -98,6 +99,39 @@ spec fn shows_a_rise(test: PumpingTest, criteria: Criteria, reading: Reading) ->
 
 pub spec fn water_rose(test: PumpingTest, criteria: Criteria) -> Bool {
   any reading in test.pumping { shows_a_rise(test, criteria, reading) }
+}
+
+// Water can't rise under a steady pump. This is the minute of the first reading that shows it did.
+fn PumpingTest.first_rise(self, criteria: Criteria) -> Minutes? {
+  claim every reading in @pumping {
+    if shows_a_rise(self, criteria, reading) { result is some(first) and first <= reading.minute }
+  }
+
+  claim if result is some(first) {
+    any reading in @pumping {
+      reading.minute == first and shows_a_rise(self, criteria, reading)
+    }
+  }
+
+  // A reading that is too far above any earlier one is too far above the deepest of them.
+  var deepest: Depth = 0
+  for at, reading in @pumping {
+    invariant every done in @pumping[..at] { done.minute < 10 or done.level_m <= deepest }
+    invariant deepest == 0
+      or any done in @pumping[..at] { done.minute >= 10 and done.level_m == deepest }
+    invariant every done in @pumping[..at] { not shows_a_rise(self, criteria, done) }
+
+    if reading.minute < 10 { continue }  // The rate is still being set.
+
+    rise = deepest - reading.level_m
+    if rise > 0.2 and rise * 100 > (deepest - @rest_level_m) * criteria.max_rate_spread_percent {
+      return reading.minute
+    }
+
+    deepest = max(deepest, reading.level_m)
+  }
+
+  none
 }
 
 // The level is at most 5 cm below rest, or has made up the required share of some pumping reading's
@@ -180,6 +214,7 @@ pub spec fn is_adequate(test: PumpingTest, criteria: Criteria) -> Bool {
     })
     and test.pumping.any(reading => reading.level_m > test.rest_level_m)
     and (is_back_in_time(test, criteria) or is_seen_not_back(test, criteria))
+    and not water_rose(test, criteria)
 }
 
 pub fn PumpingTest.flaws(self, criteria: Criteria) -> List<Flaw> {
@@ -192,5 +227,6 @@ pub fn PumpingTest.flaws(self, criteria: Criteria) -> List<Flaw> {
   if not @has_steady_rate(criteria) { flaws.push(:unsteady_rate) }
   if @drawdown() == 0 { flaws.push(:no_drawdown) }
   if not @has_clear_recovery(criteria) { flaws.push(:unclear_recovery) }
+  if @first_rise(criteria) is some(minute) { flaws.push(:water_rose(minute)) }
   flaws
 }

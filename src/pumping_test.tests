@@ -37,6 +37,35 @@ test "a reading is needed between half and four fifths of the way through" {
   expect flaws_with_reading_at(each(119.99, 192.01)) == [:no_late_reading]
 }
 
+// The sample test's flaws, with these readings before its usual ones at minutes 180 and 240.
+fn flaws_after(early: [(Minutes, Depth)], max_rate_spread_percent: Percent = 10) -> List<Flaw> {
+  pumping = readings(early + [(180, 16.88), (240, 17)])
+  PumpingTest { ..samples.pumping_test(), pumping }.flaws(Criteria {
+    min_readings: 0,
+    max_rate_spread_percent,
+  })
+}
+
+test "the water may rise by 0.2 m, or by the rate's spread of its drawdown if that is more" {
+  expect flaws_after([(20, 13), (30, 12.8)]) == []
+  expect flaws_after([(20, 13), (30, 12.799)]) == [:water_rose(30)]
+
+  expect flaws_after([(20, 16), (30, 15.6)]) == []
+  expect flaws_after([(20, 16), (30, 15.599)]) == [:water_rose(30)]
+
+  expect flaws_after([(20, 16), (30, 15)], max_rate_spread_percent: 25) == []
+  expect flaws_after([(20, 16), (30, 14.999)], max_rate_spread_percent: 25) == [:water_rose(30)]
+}
+
+test "small rises add up, and the first reading that is too high is named" {
+  expect flaws_after([(20, 16), (30, 15.7), (40.5, 15.4), (50, 13)]) == [:water_rose(40.5)]
+}
+
+test "readings before minute 10 are left out of the check for a rise" {
+  expect flaws_after([(1, 21), (9.99, 16), (10, 14)]) == []
+  expect flaws_after([(10, 16), (10.01, 14)]) == [:water_rose(10.01)]
+}
+
 test "a level that never fell shows nothing" {
   sample = PumpingTest { ..samples.pumping_test(), rest_level_m: each(17, 20) }
   expect sample.flaws(Criteria {}) == [:no_drawdown]

@@ -140,6 +140,8 @@ fn flaw_text(flaw: Flaw, criteria: Criteria) -> Text {
     :no_drawdown => "the level never fell during the test; check the dipper, or pump faster"
     :unclear_recovery =>
       "the readings don't show whether the water came back in as long as it was pumped"
+    :water_rose(minute) => "the water rose during pumping at minute {number(minute)}; "
+      + "check the readings and the test pump"
   }
 }
 
