@@ -900,3 +900,25 @@ test "a rise is one reason, after the test's other flaws and before its speed" w
     too_slow,
   ])
 }
+
+test "an early surge doesn't hide poor recovery, and still deepens the forecast" with scenarios {
+  var survey = example_with_recovery([(1, 16.5), (60, 15), (240, 13.8)])
+  survey.test.pumping[0].level_m = 21
+  expect_output(survey, 1, """
+    Verdict: unsuitable
+
+    The village needs 6000 L a day, or 10 L/min.
+    At that rate, the water is predicted to fall to 24.712 m.
+
+    Reasons:
+    - the water regained less than 80% of its drawdown in time
+
+    Pumps not accepted:
+    - Lever with galvanised pipe: would corrode at pH 6.2; it needs at least 6.5
+    - Direct action: needs its intake at 30.4 m, and reaches 15 m
+
+    Advice:
+    - ph is 6.2, and should be at least 6.5 and at most 8.5
+
+    """)
+}
