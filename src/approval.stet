@@ -428,6 +428,14 @@ pub fn assess(survey: Survey, pumps: PumpTable) -> Assessment {
       and not result.findings.has(:poor_recovery)
   }
 
+  // Water that is well below rest, and never rose after the pump stopped, is never approved, unless
+  // the survey asks for no recovery at all.
+  claim if result.verdict is :approve(_) and survey.criteria.min_recovery_percent > 0 {
+    survey.test.pumping.last() is some(stop) and any reading in survey.test.recovery {
+      reading.level_m < stop.level_m or reading.level_m <= survey.test.rest_level_m + 0.05
+    }
+  }
+
   // No good borehole is turned down, and no pump that suits it is left out or set too deep.
   claim every design in pumps {
     every pipes: Int {

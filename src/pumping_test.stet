@@ -202,6 +202,16 @@ fn PumpingTest.has_clear_recovery(self, criteria: Criteria) -> Bool {
   afterwards.max_by(reading => reading.level_m) is some(deepest) and not @is_back(deepest, criteria)
 }
 
+// No pumping reading but the last changes whether the water counts as back, or as still down.
+pub proof fn only_the_stop_counts(test: PumpingTest, pumping: Readings, criteria: Criteria) {
+  spec other = PumpingTest { ..test, pumping }
+
+  require pumping.last() == test.pumping.last()
+
+  claim other.has_recovered(criteria) == test.has_recovered(criteria)
+  claim other.has_clear_recovery(criteria) == test.has_clear_recovery(criteria)
+}
+
 // The rules for an adequate test, stated on the readings themselves.
 pub spec fn is_adequate(test: PumpingTest, criteria: Criteria) -> Bool {
   end = test.pumping.last() else return false
