@@ -34,6 +34,7 @@
 18. The intake and the effort on a line are those of all the pipes on that line.
 19. A survey that asks for no spare pipes gets the fewest pipes, and no mention of spares.
 20. No borehole is approved on a test whose water rose during pumping by more than README.md allows.
+21. No pumping reading but the last changes whether the water counts as back.
 
 ## Other rules
 - The defaults for an adequate test are ours, and come from no national standard.

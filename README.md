@@ -128,10 +128,10 @@ deepest that the intake may be. Leave a corrosion limit blank if the pump has no
 ## How it decides
 1. **The test** must last 240 minutes, and have 10 readings, with one from half to four fifths of the
    way through. Its slowest rate must be within 10% of its fastest, and enough for the village. The
-   level must fall, and then regain 80% of that in as long as it was pumped. Water that is at most
-   0.05 m below the rest level has come back, whatever share the survey asks for, though what is left
-   still counts in the trend. A recovery reading at minute 0 is accepted, but never shows that the
-   water came back.
+   level must fall, and then regain 80% of the drawdown at the last pumping reading, in as long as it
+   was pumped. Water that is at most 0.05 m below the rest level has come back, whatever share the
+   survey asks for, though what is left still counts in the trend. A recovery reading at minute 0 is
+   accepted, but never shows that the water came back.
 
    The water must not rise during pumping. The test is flawed if a pumping reading is above an earlier
    one both by more than 0.2 m and by more than `max_rate_spread_percent` of that earlier one's
@@ -142,10 +142,10 @@ deepest that the intake may be. Leave a corrosion limit blank if the pump has no
    and the predicted level and any poor recovery are still reported. The reason is left out if the
    borehole runs dry anyway.
 2. **The lowest level** is the rest level, plus the seasonal drop, plus the drawdown from pumping
-   each day's water in one run, every day of the season. That drawdown is the test's, carried on
-   along the steepest trend in its late pumping or its recovery (the Cooper-Jacob method), and scaled
-   to the rate. It is worked out for the village's rate and for each pump's, and must not be below
-   the main water strike.
+   each day's water in one run, every day of the season. That drawdown is the test's deepest, carried
+   on along the steepest trend in its late pumping or its recovery (the Cooper-Jacob method), and
+   scaled to the rate. It is worked out for the village's rate and for each pump's, and must not be
+   below the main water strike.
 
    The pumping gives a trend for every reading from half way on, but the last. Each runs to the
    deepest level read after it, as if that were read at the stop. A reading later than nine tenths of
@@ -213,9 +213,10 @@ Proved, for each call of `assess` that returns:
 - Nothing is approved on a test with a pumping reading below the main inflow. That is given as a
   reason exactly when there is such a reading and the borehole isn't found to run dry.
 - Nothing is approved unless the water came back in as long as it was pumped. The last recovery reading
-  in that time must be after minute 0, and have regained the survey's share of the drawdown or be at
-  most 0.05 m below rest. Poor recovery is only reported if a reading at or after the end of that time
-  shows that the water wasn't back.
+  in that time must be after minute 0, and have regained the survey's share of the drawdown at the
+  stop or be at most 0.05 m below rest. Poor recovery is only reported if a reading at or after the end
+  of that time shows that the water wasn't back.
+- No pumping reading but the last changes whether the water counts as back.
 - The level that is predicted for the village, or for an approved pump, is at least as deep as the rest
   level, plus the whole seasonal drop, plus the test's deepest drawdown scaled to the village's or the
   pump's rate. For an approval, neither level is below the main inflow.

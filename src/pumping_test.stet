@@ -134,21 +134,25 @@ fn PumpingTest.first_rise(self, criteria: Criteria) -> Minutes? {
   none
 }
 
-// The level is at most 5 cm below rest, or has made up the required share of some pumping reading's
-// drawdown.
+// The level is at most 5 cm below rest, or has made up the required share of the drawdown at the
+// last pumping reading.
 spec fn has_regained(test: PumpingTest, criteria: Criteria, level: Depth) -> Bool {
-  level.units <= test.rest_level_m.units + 50 or any pumped in test.pumping {
-    regained = pumped.level_m.units - level.units
-    drawdown = pumped.level_m.units - test.rest_level_m.units
-    regained * 100 >= drawdown * criteria.min_recovery_percent
-  }
+  if level.units <= test.rest_level_m.units + 50 { return true }
+
+  stop = test.pumping.last() else return false
+  regained = stop.level_m.units - level.units
+  drawdown = stop.level_m.units - test.rest_level_m.units
+  regained * 100 >= drawdown * criteria.min_recovery_percent
 }
 
 fn PumpingTest.is_back(self, reading: Reading, criteria: Criteria) -> Bool {
   claim result == has_regained(self, criteria, reading.level_m)
 
   left = reading.level_m - @rest_level_m
-  left <= 0.05 or left * 100 <= @drawdown() * (100 - criteria.min_recovery_percent)
+  if left <= 0.05 { return true }
+
+  stop = @pumping.last() else return false
+  left * 100 <= (stop.level_m - @rest_level_m) * (100 - criteria.min_recovery_percent)
 }
 
 // The reading is within as long as the pumping lasted, and no later one is.
@@ -195,11 +199,8 @@ pub fn PumpingTest.has_recovered(self, criteria: Criteria) -> Bool {
 fn PumpingTest.has_clear_recovery(self, criteria: Criteria) -> Bool {
   claim result == (is_back_in_time(self, criteria) or is_seen_not_back(self, criteria))
 
-  if @has_recovered(criteria) { return true }
-
-  // Only the deepest is judged, since `is_back` goes through all of the pumping readings.
-  afterwards = @recovery.filter(reading => reading.minute >= @duration())
-  afterwards.max_by(reading => reading.level_m) is some(deepest) and not @is_back(deepest, criteria)
+  @has_recovered(criteria)
+    or @recovery.any(reading => reading.minute >= @duration() and not @is_back(reading, criteria))
 }
 
 // No pumping reading but the last changes whether the water counts as back, or as still down.

@@ -129,6 +129,15 @@ test "the water has to regain the share that the survey asks for" {
   expect not with_recovery([(240, enough + 0.001)]).has_recovered(criteria)
 }
 
+test "the share is of the drawdown at the stop, though an earlier reading was deeper" {
+  var sample = with_recovery([(240, 13)])
+  sample.pumping[each(0, 8)].level_m = 17.4
+  expect sample.has_recovered(Criteria {})
+
+  sample.recovery[0].level_m = 13.001
+  expect sample.flaws(Criteria {}) == [] and not sample.has_recovered(Criteria {})
+}
+
 test "water within 5 cm of rest has come back, even if the survey asks for all of it" {
   criteria = Criteria { min_recovery_percent: 100 }
   expect with_recovery([(240, each(12, 12.001, 12.05))]).has_recovered(criteria)
