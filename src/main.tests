@@ -92,10 +92,14 @@ fn emptied_slowly() -> Survey {
   pumped_slowly([20, 23.01, 26.02, 29.03, 31.76, 34.77, 37.78, 40.79, 42.55, 43.8])
 }
 
+// The example's two lever pumps, and one that is too slow for its village.
+fn levers_and_slow() -> Text {
+  example_pumps.lines()[..3].join("\n") + "\nSlow,8,3,0.4,60,45,40,0.1,4,90,200,,\n"
+}
+
 // Checks the whole report on a survey that gives no forecast. `levers` is what it says of the two
 // pumps that are fast enough.
 fn expect_report(survey: Survey, verdict: Str, reasons: [Str], levers: Str) {
-  pumps = example_pumps.lines()[..3].join("\n") + "\nSlow,8,3,0.4,60,45,40,0.1,4,90,200,,\n"
   expected = """
     Verdict: {verdict}
 
@@ -114,7 +118,7 @@ fn expect_report(survey: Survey, verdict: Str, reasons: [Str], levers: Str) {
     - ph is 6.2, and should be at least 6.5 and at most 8.5
 
     """
-  with_files(json.encode(survey), pumps, () => {
+  with_files(json.encode(survey), levers_and_slow(), () => {
     expect run_command("s p") == CommandResult { exit_code: 1, stdout: expected }
   })
 }
@@ -161,7 +165,25 @@ test "water that would be a millimetre below the inflow is unsuitable" with scen
 
 test "a slow test's drawdown isn't scaled up" with scenarios {
   survey = pumped_slowly([22.24, 22.84, 23.44, 24.05, 24.59, 25.19, 25.8, 26.4, 26.75, 27])
-  expect_retest(survey, [too_slow])
+  expected = """
+    Verdict: unsuitable
+
+    The village needs 6000 L a day, or 10 L/min.
+
+    Reasons:
+    - the test pumped 5 L/min, less than the village needs
+
+    Pumps not accepted:
+    - Lever with PVC pipe: takes 283 N on the handle, and its limit is 250 N
+    - Lever with galvanised pipe: can't be judged until the pumping test is repeated
+    - Lever with galvanised pipe: would corrode at pH 6.2; it needs at least 6.5
+    - Slow: gives 8 L/min, less than the village needs
+
+    Advice:
+    - ph is 6.2, and should be at least 6.5 and at most 8.5
+
+    """
+  expect_output(survey, 1, expected, pumps: levers_and_slow())
 }
 
 test "the season alone can dry a hole that has no readings" with scenarios {
@@ -480,6 +502,26 @@ test "longer hours don't help where the pumps draw the water too low" with scena
 test "a test that is too slow for the village still counts for fewer people" with scenarios {
   var survey = example_with_people(400)
   survey.test.rates_l_min = [13]
+  expect_output(survey, 1, """
+    Verdict: retest
+
+    The village needs 9300 L a day, or 15.5 L/min.
+
+    Reasons:
+    - the test pumped 13 L/min, less than the village needs
+
+    Pumps not accepted:
+    - Lever with PVC pipe: can't be judged until the pumping test is repeated
+    - Lever with galvanised pipe: gives 15 L/min, less than the village needs
+    - Lever with galvanised pipe: would corrode at pH 6.2; it needs at least 6.5
+    - Deep lever with stainless pipe: gives 12 L/min, less than the village needs
+    - Direct action: needs its intake at 27.4 m, and reaches 15 m
+
+    Advice:
+    - ph is 6.2, and should be at least 6.5 and at most 8.5
+
+    """)
+
   expect_capacity(survey, 1, """
     Capacity: 304 people
     The borehole alone would allow 331 people (with 332: the test pumped 13 L/min, less than the village needs).
@@ -916,6 +958,65 @@ test "an early surge doesn't hide poor recovery, and still deepens the forecast"
     Pumps not accepted:
     - Lever with galvanised pipe: would corrode at pH 6.2; it needs at least 6.5
     - Direct action: needs its intake at 30.4 m, and reaches 15 m
+
+    Advice:
+    - ph is 6.2, and should be at least 6.5 and at most 8.5
+
+    """)
+}
+
+// The test is fast enough for 304 people.
+fn example_at_12_litres(people: village.People, drop: Depth) -> Survey {
+  var survey = example_with_people(people)
+  survey.test.rates_l_min = [12]
+  survey.dry_season.drop_m = drop
+  survey
+}
+
+test "a borehole that runs dry for 300 people does so for 310" with scenarios {
+  pumps = example_pumps.replace("4,80,250", "4,80,400")
+  with_files(json.encode(example_at_12_litres(300, drop: 17.5)), pumps, () => {
+    expect run_command("s p").stdout.starts_with("Verdict: unsuitable\n")
+  })
+
+  expected = """
+    Verdict: unsuitable
+
+    The village needs 7320 L a day, or 12.2 L/min.
+
+    Reasons:
+    - the test pumped 12 L/min, less than the village needs
+    - the water would fall below the main inflow at 35 m
+
+    Pumps not accepted:
+    - Lever with PVC pipe: would draw the water below the main inflow
+    - Lever with galvanised pipe: would draw the water below the main inflow
+    - Lever with galvanised pipe: would corrode at pH 6.2; it needs at least 6.5
+    - Deep lever with stainless pipe: gives 12 L/min, less than the village needs
+    - Direct action: would draw the water below the main inflow
+
+    Advice:
+    - ph is 6.2, and should be at least 6.5 and at most 8.5
+
+    """
+  expect_output(example_at_12_litres(310, drop: 17.5), 1, expected, pumps)
+}
+
+test "after a slow test, pumps are tried at the level that its own rate leads to" with scenarios {
+  expect_output(example_at_12_litres(310, drop: 15), 1, """
+    Verdict: unsuitable
+
+    The village needs 7320 L a day, or 12.2 L/min.
+
+    Reasons:
+    - the test pumped 12 L/min, less than the village needs
+
+    Pumps not accepted:
+    - Lever with PVC pipe: takes 280 N on the handle, and its limit is 250 N
+    - Lever with galvanised pipe: can't be judged until the pumping test is repeated
+    - Lever with galvanised pipe: would corrode at pH 6.2; it needs at least 6.5
+    - Deep lever with stainless pipe: gives 12 L/min, less than the village needs
+    - Direct action: needs its intake at 42.4 m, and reaches 15 m
 
     Advice:
     - ph is 6.2, and should be at least 6.5 and at most 8.5
