@@ -35,6 +35,7 @@
 19. A survey that asks for no spare pipes gets the fewest pipes, and no mention of spares.
 20. No borehole is approved on a test whose water rose during pumping by more than README.md allows.
 21. No pumping reading but the last changes whether the water counts as back.
+22. A village that is too large for its test never gets `retest` where fewer people get `unsuitable`.
 
 ## Other rules
 - The defaults for an adequate test are ours, and come from no national standard.
@@ -58,10 +59,12 @@
   village's rate or the pumps', and never for poor recovery. The sum uses the village's rate as it is
   reported, rounded up to 0.01 L/min, and is not itself rounded. One deep pumping reading is enough,
   and recovery readings don't count.
-- When that sum rules out a borehole with no forecast, its reason follows the test's and comes before
-  the water's. Each pump that is fast enough "would draw the water below the main inflow". The
-  library's `runs_dry` and `draws_below_inflow` then hold no level. Nor does `draws_below_inflow` for
-  a pump that is faster than the test.
+- When that sum, or the level at a slow test's own rate, rules out a borehole with no predicted level,
+  its reason follows the test's and comes before the water's. Each pump that is fast enough "would draw
+  the water below the main inflow". The library's `runs_dry` and `draws_below_inflow` then hold no
+  level. Nor does `draws_below_inflow` for a pump that is faster than the test.
+- Poor recovery and a reading below the inflow aren't flaws, so a slow test with either still gets the
+  level at its own rate. That level is only printed where a pump has no room below it.
 - The verdict is `unsuitable`, even with a flawed test, if every pump is ruled out. So it speaks of
   this borehole with this pump table.
 - The depth and effort that are quoted against a pump with no forecast of its own are the least that

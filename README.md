@@ -167,12 +167,18 @@ the village's rate ÷ the fastest rate. It is never scaled up. If the sum is bel
 and not just at it, the verdict is `unsuitable`. So a hole that was emptied at the village's rate is
 turned down, while one that was emptied by a much faster pump can get a `retest`.
 
+**A test that has no flaw, but is too slow for the village, shows more than the sum.** The level is
+forecast for pumping at its slowest rate, for the village's hours each day, since the village would
+take the water at least that low. If that is below the main inflow, the borehole runs dry. Otherwise
+pumps are tried at that level. It approves nothing, and the report still gives no predicted level.
+
 **A pump has no forecast of its own if the test was flawed, or slower than the pump.** It can't be
 approved, but it can still be ruled out, by these steps in order:
 1. The sum is made with the pump's flow in place of the village's rate. If that, or the village's
    predicted level, is below the main inflow, the pump "would draw the water below the main inflow".
-2. It is tried for room, reach, width and effort, with the water at the village's predicted level, or
-   if there is none, at the rest level plus the seasonal drop.
+2. It is tried for room, reach, width and effort, with the water at the village's predicted level. If
+   the test was only too slow, it is tried at the level for the test's own rate, and if the test was
+   flawed, at the rest level plus the seasonal drop.
 
 With no pump left, the verdict is `unsuitable`. A `retest` means that some pump may fit, and not that
 it will. The sum never changes the answer for the village, or a pump, that has its own forecast.
@@ -234,8 +240,9 @@ Proved, for each call of `assess` that returns:
   - A pump is ruled out if it is too slow, a result is beyond its corrosion limits, or its forecast
     leaves it no place to work. One with no forecast goes by the two steps in "How it decides".
 - A borehole is always `unsuitable` if the sum in "How it decides" shows that it runs dry. A flawed or
-  slow test gives no predicted level, so only that sum can give running dry as a reason against it.
-  The sum never rules out a village or a pump that has its own forecast.
+  slow test gives no predicted level. Running dry is a reason against a flawed one exactly when the sum
+  shows it, and against one that is only slow exactly when the level at its own rate is below the
+  inflow. The sum never rules out a village or a pump that has its own forecast.
 - A `retest` is only given if some pump could be installed with the water at the rest level plus the
   seasonal drop, and the sum at that pump's flow isn't below the main inflow.
 - Each rejected pump has a reason, and so does each verdict other than `approve`.
@@ -266,7 +273,8 @@ Only tested:
 - **The drawdown that the season adds to the test's, and so the predicted level itself.** It is
   compared with a plain version on generated readings, and with Theis's exact solution for an ideal
   aquifer, but not with any real borehole. A longer season, more people or a worse recovery is tested
-  never to give a shallower level, and a fall late in the test to be repeated in a longer run.
+  never to give a shallower level, and a fall late in the test to be repeated in a longer run. The
+  level at a slow test's own rate is compared with the plain version too.
 - The constants and units in the formula for effort, which are compared with the formula in SI units.
 - The rest of the reasons that are given, their order and figures, and the advice.
 - **That a capacity is the very largest count that passes.** One more person is proved to fail, but

@@ -69,8 +69,8 @@ spec fn can_predict(survey: Survey) -> Bool {
 }
 
 // What the test says of the water at the village's own rate. One that is too flawed or slow to
-// predict a level may still show that the borehole runs dry.
-type Outlook = predicted(lowest_level: Metres) | dry | unknown
+// predict a level may still show that the borehole runs dry, or how far the water falls at least.
+type Outlook = predicted(lowest_level: Metres) | dry | at_least(level: Metres)
 
 spec fn is_village_outlook(survey: Survey, outlook: Outlook) -> Bool {
   match outlook {
@@ -78,8 +78,12 @@ spec fn is_village_outlook(survey: Survey, outlook: Outlook) -> Bool {
       and lowest == predicted_level(survey, survey.village.needed_rate())
       and forecast.allows_for(lowest, survey.test, survey.dry_season, survey.village.needed_rate())
       and if is_shown_dry(survey) { lowest > survey.borehole.main_inflow_m }
-    :dry => not can_predict(survey) and is_shown_dry(survey)
-    :unknown => not can_predict(survey) and not is_shown_dry(survey)
+    :dry => not can_predict(survey) and runs_dry(survey)
+    :at_least(level) => not can_predict(survey)
+      and not runs_dry(survey)
+      and not is_shown_dry(survey)
+      and level == least_level(survey)
+      and level >= survey.test.rest_level_m + survey.dry_season.drop_m
   }
 }
 
@@ -87,12 +91,19 @@ fn village_outlook(survey: Survey) -> Outlook {
   claim is_village_outlook(survey, result)
 
   rate = survey.village.needed_rate()
-  if survey.test.flaws(survey.criteria).is_empty() and rate <= survey.test.rate() {
+  inflow = survey.borehole.main_inflow_m
+  if not survey.test.flaws(survey.criteria).is_empty() {
+    if forecast.best_case_level(survey.test, survey.dry_season, rate) > inflow { return :dry }
+    return :at_least(survey.test.rest_level_m + survey.dry_season.drop_m)
+  }
+
+  if rate <= survey.test.rate() {
     return :predicted(forecast.lowest_level(survey.test, survey.dry_season, survey.village, rate))
   }
 
-  at_best = forecast.best_case_level(survey.test, survey.dry_season, rate)
-  if at_best > survey.borehole.main_inflow_m { :dry } else { :unknown }
+  // This is at least as deep as the sum for a dry borehole, so that needn't be made too.
+  level = forecast.level_at_test_rate(survey.test, survey.dry_season, survey.village.pumping_hours)
+  if level > inflow { :dry } else { :at_least(level) }
 }
 
 fn borehole_findings(survey: Survey, outlook: Outlook) -> List<Finding> {
@@ -104,8 +115,7 @@ fn borehole_findings(survey: Survey, outlook: Outlook) -> List<Finding> {
   }
 
   claim result.all(each => each.can_be_retested()) == not is_ruled_out(survey)
-  claim if is_shown_dry(survey) { result.any(each => each is :runs_dry(_)) }
-  claim if outlook is :unknown { not result.any(each => each is :runs_dry(_)) }
+  claim result.any(each => each is :runs_dry(_)) == runs_dry(survey)
   claim result.has(:tested_below_inflow) == (went_below_inflow(survey) and not runs_dry(survey))
 
   var findings = survey.test.flaws(survey.criteria).map(flaw => Finding.flawed_test(flaw))
@@ -121,8 +131,9 @@ fn borehole_findings(survey: Survey, outlook: Outlook) -> List<Finding> {
   match outlook {
     :predicted(lowest) if lowest > inflow => findings.push(:runs_dry(lowest))
     :dry => findings.push(:runs_dry(none))
-    :predicted(_) | :unknown => if survey.test.pumping.any(reading => reading.level_m > inflow) {
-      findings.push(:tested_below_inflow)
+    :predicted(_) | :at_least(_) => {
+      is_below = survey.test.pumping.any(reading => reading.level_m > inflow)
+      if is_below { findings.push(:tested_below_inflow) }
     }
   }
 
@@ -174,10 +185,7 @@ fn install(survey: Survey, pump: Pump, outlook: Outlook) -> Installation fails O
   at_village_rate = match outlook {
     :predicted(lowest) => lowest
     :dry => fail :draws_below_inflow(none)
-    :unknown => {
-      at_rest = survey.test.rest_level_m + survey.dry_season.drop_m
-      fail objection_at_best(survey, pump, at_rest) else :no_forecast
-    }
+    :at_least(level) => fail objection_at_best(survey, pump, level) else :no_forecast
   }
 
   if pump.flow_l_min > survey.test.rate() {
@@ -279,12 +287,24 @@ spec fn fits(survey: Survey, design: Pump, pipes: Int) -> Bool {
     )
 }
 
-// Where the village has a forecast, the sum for a dry borehole plays no part.
+// Only a flawed test goes by the sum for a dry borehole.
 spec fn runs_dry(survey: Survey) -> Bool {
   if can_predict(survey) {
     predicted_level(survey, survey.village.needed_rate()) > survey.borehole.main_inflow_m
+  } else if pumping_test.is_adequate(survey.test, survey.criteria) {
+    least_level(survey) > survey.borehole.main_inflow_m
   } else {
     is_shown_dry(survey)
+  }
+}
+
+// How far the water is known to fall for a village that has no forecast. A test that was only too
+// slow shows what its own rate would do, and a flawed one leaves just the season.
+spec fn least_level(survey: Survey) -> Metres {
+  if pumping_test.is_adequate(survey.test, survey.criteria) {
+    forecast.level_at_test_rate(survey.test, survey.dry_season, survey.village.pumping_hours)
+  } else {
+    survey.test.rest_level_m + survey.dry_season.drop_m
   }
 }
 
@@ -304,7 +324,7 @@ spec fn may_suit(survey: Survey, design: Pump) -> Bool {
 spec fn may_fit(survey: Survey, design: Pump) -> Bool {
   if not village.is_served(survey.village, design.flow_l_min) { return false }
   if not can_predict(survey) {
-    may_fit_at(survey, design, survey.test.rest_level_m + survey.dry_season.drop_m)
+    may_fit_at(survey, design, least_level(survey))
   } else if design.flow_l_min > survey.test.rate() {
     may_fit_at(survey, design, predicted_level(survey, survey.village.needed_rate()))
   } else {
@@ -457,10 +477,11 @@ pub fn assess(survey: Survey, pumps: PumpTable) -> Assessment {
   // Nor for pumps that could never work.
   claim if result.verdict is :retest { pumps.any(design => has_a_chance(survey, design)) }
 
-  // No borehole is said to run dry on anything less than the sum, unless there is a forecast.
+  // A flawed test can only show that the borehole runs dry by the sum. One that is just too slow
+  // shows it by the level at its own rate. Neither gives a predicted level.
   claim if not can_predict(survey) {
     result.lowest_level_m is none
-      and result.findings.any(each => each is :runs_dry(_)) == is_shown_dry(survey)
+      and result.findings.any(each => each is :runs_dry(_)) == runs_dry(survey)
   }
 
   claim if can_predict(survey) {

@@ -427,6 +427,31 @@ test "days of logger readings get their verdict, whatever they show" {
   }
 }
 
+test "a slow test's level may reach the inflow, as may the largest village's that it serves" {
+  // One person takes all that the test's rate gives in its 4 hours, so the drawdown is just 5 m.
+  var survey = samples.survey()
+  survey.test.rates_l_min = [10.02]
+  survey.dry_season = forecast.DrySeason { days: 1, drop_m: 18 }
+  survey.village = Village { people: each(1, 2), litres_per_person: 2404.8, pumping_hours: 4 }
+  fast = Pump { ..samples.pump(), flow_l_min: 30, max_effort_n: 400 }
+  expect assess(survey, [fast]).verdict == :retest
+
+  survey.dry_season.drop_m = 18.001
+  expect assess(survey, [fast]).findings.last() is some(:runs_dry(_))
+}
+
+test "a slow test that is also flawed goes by the sum alone" {
+  // At its own rate, it would take the water to 35.904 m. The sum comes to 34.5 m.
+  var survey = samples.survey()
+  survey.test.rates_l_min = [9]
+  survey.dry_season.drop_m = 17.5
+  strong = Pump { ..samples.pump(), max_effort_n: 400 }
+  expect assess(survey, [strong]).findings == [:tested_too_slowly, :runs_dry(none)]
+
+  survey.criteria.min_minutes = 360
+  expect assess(survey, [strong]).verdict == :retest
+}
+
 type Step = Int where 0 <= it <= 20
 
 // A borehole, and a pump, that are near their limits somewhere between 1 and 60 people.

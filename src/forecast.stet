@@ -6,7 +6,7 @@
 import json { Json }
 import ./pumping_test { PumpingTest, Reading }
 import ./units { Depth, Hundredths, Metres, Minutes }
-import ./village { Village }
+import ./village { Hours, Village }
 
 const minutes_a_day = 1440.0
 
@@ -128,10 +128,22 @@ pub fn lowest_level(
 
   claim allows_for(result, test, season, rate)
 
-  run_minutes = F64(village.daily_litres()) / F64(rate)
+  // Floats hold whole hundredths exactly, so a run never comes out longer than the village's hours.
+  run_minutes = F64(village.daily_litres().units * 10) / F64(rate.units)
   at_test_rate = test.drawdown() + further_drawdown(test, run_minutes, season.days)
   drawdown = at_test_rate.mul_div(rate.units, test.rate().units, :up)
     else panic("scaling down can't overflow")
+  test.rest_level_m + season.drop_m + drawdown
+}
+
+// The lowest level, if the test's own rate were pumped for these hours every day. A village that
+// needs a faster rate would take the water at least this low.
+pub fn level_at_test_rate(test: PumpingTest, season: DrySeason, hours: Hours) -> Metres {
+  require test.duration() > 0
+
+  claim allows_for(result, test, season, test.rate())
+
+  drawdown = test.drawdown() + further_drawdown(test, F64(hours * 60), season.days)
   test.rest_level_m + season.drop_m + drawdown
 }
 

@@ -222,6 +222,26 @@ test "the forecast is a plain version's, rounded down the hole" (
   expect plain - 1e-9 <= level < plain + 0.002
 }
 
+test "the level at the test's rate is a plain version's, and no village that it serves is lower" (
+  end: Centimetres,
+  pumping: List<(TensOfMinutes, Centimetres)>,
+  recovery: List<(Time, Centimetres)>,
+  season: DrySeason,
+  pumping_hours: Hours,
+  spared: People,
+) {
+  test = odd_test(end, pumping, recovery)
+  litres = 120 * pumping_hours.units
+  plain = plain_level(test, season, F64(litres), 20.0)
+  level = level_at_test_rate(test, season, pumping_hours)
+  expect plain - 1e-9 <= F64(level) < plain + 0.002
+
+  for people in [litres, max(1, litres - spared)] {
+    village = Village { people, litres_per_person: 1, pumping_hours }
+    expect lowest_level(test, season, village, village.needed_rate()) <= level
+  }
+}
+
 test "a longer season, more people or a worse recovery never gives a shallower level" (
   end: Centimetres,
   pumping: List<(TensOfMinutes, Centimetres)>,
