@@ -263,6 +263,9 @@ those copies is only tested. Given that, this is proved for each call that retur
 Also proved:
 - For a village of any size, spare pipes never change the verdict, which pumps are approved, or
   whether there is a reason against the borehole.
+- A village that is too large for its test never gets `retest` where fewer people get `unsuitable`,
+  given that their predicted level is no deeper than the level at the test's own rate. That it never
+  is deeper is only tested.
 - `assess` and `measure_capacity` always end, and can only panic at the check on the forecast that is
   named below.
 - Apart from `--help`, the command exits with 0 only if the files that it read were approved, and
