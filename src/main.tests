@@ -668,21 +668,21 @@ test "spare pipes put no pump in the screen or on the bottom" with scenarios {
   expect_spares(
     3,
     "11 pipes of 2.85 m (3 spare), intake at 32.05 m, lowest water 20.668 m, effort 183 N",
-    "10 pipes of 3 m (2 spare), intake at 30.4 m, lowest water 19.699 m, effort 101 N",
+    "10 pipes of 3 m (2 spare of 3 asked for), intake at 30.4 m, lowest water 19.699 m, effort 101 N",
   )
 
   expect_spares(
     10,
-    "15 pipes of 2.85 m (7 spare), intake at 43.45 m, lowest water 20.668 m, effort 204 N",
-    "14 pipes of 3 m (6 spare), intake at 42.4 m, lowest water 19.699 m, effort 118 N",
+    "15 pipes of 2.85 m (7 spare of 10 asked for), intake at 43.45 m, lowest water 20.668 m, effort 204 N",
+    "14 pipes of 3 m (6 spare of 10 asked for), intake at 42.4 m, lowest water 19.699 m, effort 118 N",
   )
 }
 
-test "a pump with no room for a spare pipe is still accepted, with no brackets" with scenarios {
+test "a pump with no room for a spare pipe is still accepted, and says so" with scenarios {
   short = example_pumps.replace("0.7,90,45,", "0.7,90,26,")
   with_files(example_asking_for("1"), short, () => {
     expect run_command("s p").stdout.contains(
-      "- Lever with PVC pipe: 8 pipes of 2.85 m, intake at 23.5 m, lowest water 20.668 m, effort 167 N\n"
+      "- Lever with PVC pipe: 8 pipes of 2.85 m (0 spare of 1 asked for), intake at 23.5 m, lowest water 20.668 m, effort 167 N\n"
     )
   })
 }
@@ -797,6 +797,47 @@ test "the installations under --capacity get their spare pipes" with scenarios {
     Capacity of each pump:
     - Lever with PVC pipe: 413 people, 10 pipes of 2.85 m (2 spare), intake at 29.2 m, lowest water 21.122 m, effort 180 N (with 414: gives 16 L/min, less than the village needs)
     - Deep lever with stainless pipe: 304 people, 10 pipes of 3 m (2 spare), intake at 30.4 m, lowest water 19.842 m, effort 102 N (with 305: gives 12 L/min, less than the village needs)
+    - Lever with galvanised pipe: nobody (with 1: would corrode at pH 6.2; it needs at least 6.5)
+    - Direct action: nobody (with 1: needs its intake at 24.4 m, and reaches 15 m)
+
+    """)
+}
+
+test "a line says how many spare pipes were asked for if it has fewer" with scenarios {
+  var survey = example_with_spares(2)
+  survey.borehole.casing = [
+    borehole.Section { from_m: 0, to_m: 27, lining: :plain, inner_diameter_mm: 103 },
+    borehole.Section { from_m: 27, to_m: 42, lining: :screen, inner_diameter_mm: 103 },
+    borehole.Section { from_m: 42, to_m: 43, lining: :plain, inner_diameter_mm: 103 },
+  ]
+
+  survey.test.pumping[3].level_m = 16.9
+  expect_output(survey, 0, """
+    Verdict: approve
+
+    The village needs 6000 L a day, or 10 L/min.
+    At that rate, the water is predicted to fall to 19.202 m.
+
+    Acceptable pumps:
+    - Lever with PVC pipe: 9 pipes of 2.85 m (1 spare of 2 asked for), intake at 26.35 m, lowest water 20.668 m, effort 172 N
+    - Deep lever with stainless pipe: 8 pipes of 3 m (0 spare of 2 asked for), intake at 24.4 m, lowest water 19.699 m, effort 93 N
+
+    Pumps not accepted:
+    - Lever with galvanised pipe: would corrode at pH 6.2; it needs at least 6.5
+    - Direct action: needs its intake at 24.4 m, and reaches 15 m
+
+    Advice:
+    - ph is 6.2, and should be at least 6.5 and at most 8.5
+
+    """)
+
+  expect_capacity(survey, 0, """
+    Capacity: 413 people
+    The borehole alone would allow 522 people (with 523: the test pumped 20 L/min, less than the village needs).
+
+    Capacity of each pump:
+    - Lever with PVC pipe: 413 people, 9 pipes of 2.85 m (1 spare of 2 asked for), intake at 26.35 m, lowest water 21.122 m, effort 175 N (with 414: gives 16 L/min, less than the village needs)
+    - Deep lever with stainless pipe: 304 people, 8 pipes of 3 m (0 spare of 2 asked for), intake at 24.4 m, lowest water 19.842 m, effort 93 N (with 305: gives 12 L/min, less than the village needs)
     - Lever with galvanised pipe: nobody (with 1: would corrode at pH 6.2; it needs at least 6.5)
     - Direct action: nobody (with 1: needs its intake at 24.4 m, and reaches 15 m)
 

@@ -30,4 +30,4 @@ PY
 [ "$(grep -c 'intake at 26.35 m' out)" = 500 ] || { head out; exit 1; }
 
 "$PROGRAM" spares.json pumps.csv > out
-[ "$(grep -c '(6 spare), intake at 43.45 m' out)" = 500 ] || { head out; exit 1; }
+[ "$(grep -c '(6 spare of 10 asked for), intake at 43.45 m' out)" = 500 ] || { head out; exit 1; }
