@@ -1,5 +1,7 @@
+import ./installation { SparePipes }
 import ./pump { Pump, PumpTable }
 import ./samples { readings, water_with }
+import ./units { Depth }
 
 fn report_on(survey: Survey, pumps: PumpTable = [samples.pump()]) -> Text {
   text(survey, approval.assess(survey, pumps))
@@ -181,4 +183,27 @@ test "no name can forge a line of the capacity" {
 
   survey.water.limits.push(water.Limit { test: "x\nCapacity: 9 people", min: none, max: 1 })
   expect not capacity_report_on(survey).contains("\nCapacity: 9")
+}
+
+test "every line with pipes tells how many spares it has, and how many were asked for" {
+  asked: SparePipes = each(0..=10)
+  var survey = samples.survey()
+  survey.clearances.spare_pipes = asked
+
+  // The pump needs 8 pipes, which put its intake at 24.5 m. Its reach allows for up to 7 more.
+  design = Pump { ..samples.pump(), max_depth_m: Depth.units(24_500 + 3000 * each(0..=7)) }
+  lines = (report_on(survey, [design]) + capacity_report_on(survey, [design])).lines()
+  with_pipes = lines.filter(each => each.contains(" pipes of "))
+  expect with_pipes.size == 2
+
+  for line in with_pipes {
+    pipes = line.cut_text(" pipes of ").0.words().last()?.to_int() else panic("it has a count")
+    brackets = match pipes - 8 {
+      _ if asked == 0 => ""
+      spare if spare == asked => " ({asked} spare)"
+      spare => " ({spare} spare of {asked} asked for)"
+    }
+
+    expect line.contains(" of 3 m{brackets}, intake at ")
+  }
 }
