@@ -1,11 +1,7 @@
 # Notes
 
 ## Open questions
-- **What should a pump get if the spare pipes that were asked for don't fit?** The ticket gives every
-  acceptable pump all of them, and lets them reject none. That can break rules 2 and 6: on the
-  example, 3 spares put the stainless pump's intake in the screen, and 10 put both pumps below the
-  bottom. For now the rules win, and a pump gets the most that fit, which may be none. Its line gives
-  the number that it got. Should the report also say that this is fewer than were asked for, and why?
+None.
 
 ## Rules that must always hold
 1. An approved intake lies below the predicted lowest water level by at least the supplied margin.

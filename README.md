@@ -55,10 +55,10 @@ The line gives the total, and its intake and effort are those of all the pipes. 
 `--capacity`. Spare pipes never change the verdict, which pumps are accepted, the lowest water or how
 many people can be served. A depth or an effort that is quoted against a pump counts none.
 
-**A pump gets fewer spares than you asked for if that many wouldn't fit,** so go by the number in
-brackets. It gets the most that leave it clear of the bottom, with its cylinder not beside a screen,
-narrower than the casing, and within its reach and effort. If that is none, the line has no brackets.
-On the example, asking for 3 gives the stainless pump 2, since a third would put its intake in the
+**A pump gets fewer spares than you asked for if that many wouldn't fit,** and the brackets then say
+so, even if it gets none. It gets the most that leave it clear of the bottom, with its cylinder not
+beside a screen, narrower than the casing, and within its reach and effort. On the example, asking for
+3 gives the stainless pump "(2 spare of 3 asked for)", since a third would put its intake in the
 screen. Asking for 6 gives it all 6, and hangs it below the screen.
 
 In the library, an `Installation`'s `pipes` is the total, and `spare_pipes` is how many of them are

@@ -2,7 +2,7 @@
 import printf
 import ./approval { Assessment, Finding, Objection }
 import ./capacity { Capacity, Count, Counts, PumpCapacity }
-import ./installation { Installation, Obstacle }
+import ./installation { Installation, Obstacle, SparePipes }
 import ./pump { Corrosion }
 import ./pumping_test { Criteria, Flaw }
 import ./survey { Survey }
@@ -29,7 +29,7 @@ pub fn text(survey: Survey, assessment: Assessment) -> Text {
     out.add(
       section(
         "Acceptable pumps",
-        installations.map(each => "{each.pump.name}: {installation_text(each)}"),
+        installations.map(each => "{each.pump.name}: {installation_text(each, survey)}"),
       )
     )
   }
@@ -79,7 +79,7 @@ fn counts_text(counts: Counts, survey: Survey) -> Text {
 
 fn pump_capacity_text(found: PumpCapacity, survey: Survey) -> Text {
   var out = "{found.pump.name}: {people_text(found.people)}"
-  if found.installation is some(planned) { out.add(", {installation_text(planned)}") }
+  if found.installation is some(planned) { out.add(", {installation_text(planned, survey)}") }
   objection = found.next_objection.map(each => objection_text(each, found.pump.flow_l_min, survey))
   out + with_one_more(found.people, objection)
 }
@@ -106,8 +106,13 @@ fn section(title: Str, items: [Text]) -> Text {
 
 fn number<D: Decimal>(value: D) -> Text { value.text().without_trailing_zeros() }
 
-fn installation_text(planned: Installation) -> Text {
-  spare = if planned.spare_pipes > 0 { " ({planned.spare_pipes} spare)" } else { "" }
+fn spares_text(given: SparePipes, asked: SparePipes) -> Text {
+  if asked == 0 { return "" }
+  if given < asked { " ({given} spare of {asked} asked for)" } else { " ({given} spare)" }
+}
+
+fn installation_text(planned: Installation, survey: Survey) -> Text {
+  spare = spares_text(planned.spare_pipes, survey.clearances.spare_pipes)
   "{planned.pipes.with_noun("pipe", "pipes")} of {number(planned.pump.pipe_m)} m{spare}, "
     + "intake at {number(planned.intake_m)} m, lowest water {number(planned.lowest_level_m)} m, "
     + "effort {planned.effort_n} N"
