@@ -54,12 +54,18 @@ fn pumping_slope(test: PumpingTest) -> F64 {
   // A fall is spread over at least the last tenth, or a centimetre near the end would skew it.
   last_tenth = cycles_between(9, 10)
 
-  var steepest = 0.0, deepest_after = end.level_m
+  var steepest = 0.0, deepest_after = end.level_m, largest_fall: Metres = 0
   for reading in reverse test.pumping[..test.pumping.size - 1] {
     if reading.minute * 2 < end.minute { break }
-    cycles = max(last_tenth, cycles_between(reading.minute, end.minute))
-    steepest = max(steepest, F64(deepest_after - reading.level_m) / cycles)
+    fall = deepest_after - reading.level_m
     deepest_after = max(deepest_after, reading.level_m)
+
+    // An earlier reading can only be steeper if the water fell further from it. That spares most of
+    // a logger's readings a logarithm.
+    if fall <= largest_fall { continue }
+    largest_fall = fall
+    cycles = max(last_tenth, cycles_between(reading.minute, end.minute))
+    steepest = max(steepest, F64(fall) / cycles)
   }
 
   steepest
