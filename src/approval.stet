@@ -632,6 +632,10 @@ pub proof fn spares_change_no_verdict(survey: Survey, pumps: PumpTable, spares: 
       any_table_approves(other, pumps, design)  // Both reports go by `is_approvable` alone.
     }
 
+    prove if two.verdict is :approve(approved) {
+      pumps.has(approved[0].pump) and approves(two, approved[0].pump)
+    }
+
     prove (one.verdict is :approve(_)) == any design in pumps { approves(one, design) }
     prove (two.verdict is :approve(_)) == any design in pumps { approves(two, design) }
   }
@@ -661,7 +665,6 @@ proof fn more_people_stay_dry(survey: Survey, people: People) {
   claim if runs_dry(smaller) { runs_dry(survey) }
 
   prove village.is_served(smaller.village, survey.village.needed_rate())
-  prove smaller.village.needed_rate() <= survey.village.needed_rate()
   prove if is_shown_dry(smaller) { is_shown_dry(survey) }
 }
 
