@@ -115,6 +115,7 @@ fn borehole_findings(survey: Survey, outlook: Outlook) -> List<Finding> {
   }
 
   claim result.all(each => each.can_be_retested()) == not is_ruled_out(survey)
+  claim if is_shown_dry(survey) { result.any(each => each is :runs_dry(_)) }
   claim result.any(each => each is :runs_dry(_)) == runs_dry(survey)
   claim result.has(:tested_below_inflow) == (went_below_inflow(survey) and not runs_dry(survey))
 
