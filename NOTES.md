@@ -1,7 +1,10 @@
 # Notes
 
 ## Open questions
-None.
+- **Should a test pump that stops before minute 10 be noticed?** Readings before minute 10 are left out
+  of the check for a rise, but still show that the level fell. So the example is approved with every
+  reading from minute 15 on at the rest level, though nothing was pumped for nearly four hours. For now
+  the rule is as it was given. Asking for some drawdown at the last pumping reading would catch it.
 
 ## Rules that must always hold
 1. An approved intake lies below the predicted lowest water level by at least the supplied margin.

@@ -194,7 +194,7 @@ it will. The sum never changes the answer for the village, or a pump, that has i
 - **A test pump that sucks air above the inflow isn't noticed.** The level holds at its intake, and
   the listed rates are believed.
 - **A test pump that falters is only noticed if the water rises enough,** from minute 10 on. One that
-  slows just enough to hold the level is believed.
+  slows just enough to hold the level is believed, and so is one that stopped before minute 10.
 - **Drawdowns can pass for levels if the rest level is shallow,** since none is then far above it.
 - The forecast can't foresee a neighbour's pumping, or a boundary that the test never reached.
 
