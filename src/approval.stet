@@ -1,11 +1,13 @@
 // The library's entry point: `assess` gives the verdict on a survey, and the pumps that suit it.
+part proofs/growth, proofs/spares, proofs/tables
+
 import ./forecast
-import ./installation { Clearances, Installation, Obstacle, SparePipes, needed_pipes }
+import ./installation { Installation, Obstacle, needed_pipes }
 import ./pump { Corrosion, Pump, PumpTable }
 import ./pumping_test { Flaw }
 import ./survey { Survey }
 import ./units { Hundredths, Metres }
-import ./village { People, Village }
+import ./village
 import ./water { Concern }
 
 // Only an approval has installation depths, so that nobody installs from any other verdict.
@@ -551,144 +553,5 @@ pub fn assess(survey: Survey, pumps: PumpTable) -> Assessment {
     findings,
     rejections,
     advice: survey.water.advice(),
-  }
-}
-
-pub spec fn approves(assessment: Assessment, design: Pump) -> Bool {
-  assessment.verdict is :approve(approved) and approved.any(planned => planned.pump == design)
-}
-
-// The next two leave out the rest of the table, which never changes what a pump is approved with.
-pub spec fn is_approvable(survey: Survey, design: Pump) -> Bool {
-  is_sound(survey) and any pipes: Int { suits(survey, design, pipes) }
-}
-
-pub spec fn is_as_approved(survey: Survey, planned: Installation) -> Bool {
-  is_sound(survey)
-    and suits(survey, planned.pump, planned.pipes)
-    and is_safe(survey, planned)
-    and every pipes: Int {
-      if suits(survey, planned.pump, pipes) { needed_pipes(planned) <= pipes }
-    }
-}
-
-pub proof fn any_table_approves(survey: Survey, pumps: PumpTable, design: Pump) {
-  require pumps.has(design)
-
-  claim if assess(survey, pumps) returns usual {
-    approves(usual, design) == is_approvable(survey, design)
-  }
-}
-
-pub proof fn any_table_lists(survey: Survey, pumps: PumpTable, planned: Installation) {
-  require pumps.has(planned.pump), is_as_approved(survey, planned)
-
-  claim if assess(survey, pumps) returns usual {
-    usual.verdict is :approve(approved) and approved.has(planned)
-  }
-
-  if assess(survey, pumps) returns usual and usual.verdict is :approve(approved) {
-    prove approved.any(other => other.pump == planned.pump and other.pipes == planned.pipes)
-    prove every other in approved {
-      if other.pump == planned.pump and other.pipes == planned.pipes { other == planned }
-    } by {
-      installation.has_one_true_effort(other, planned)
-    }
-  }
-}
-
-spec fn with_spares(survey: Survey, spare_pipes: SparePipes) -> Survey {
-  Survey { ..survey, clearances: Clearances { ..survey.clearances, spare_pipes } }
-}
-
-proof fn spares_change_no_rule(survey: Survey, spares: SparePipes, design: Pump) {
-  spec other = with_spares(survey, spares)
-
-  claim is_approvable(other, design) == is_approvable(survey, design)
-  claim may_suit(other, design) == may_suit(survey, design)
-}
-
-// Spare pipes never change the verdict, or which pumps are accepted. That holds for a village of
-// any size, so the same numbers of people can be served, by each pump and by the borehole alone.
-pub proof fn spares_change_no_verdict(survey: Survey, pumps: PumpTable, spares: SparePipes) {
-  spec other = with_spares(survey, spares)
-
-  claim if assess(survey, pumps) returns one and assess(other, pumps) returns two {
-    (one.verdict is :approve(_)) == (two.verdict is :approve(_))
-      and (one.verdict is :unsuitable) == (two.verdict is :unsuitable)
-      and one.findings.is_empty() == two.findings.is_empty()
-      and every design in pumps { approves(one, design) == approves(two, design) }
-  }
-
-  prove every design in pumps {
-    is_approvable(other, design) == is_approvable(survey, design)
-      and may_suit(other, design) == may_suit(survey, design)
-  } by {
-    spares_change_no_rule(survey, spares, design)
-  }
-
-  if assess(survey, pumps) returns one and assess(other, pumps) returns two {
-    prove every design in pumps { approves(one, design) == approves(two, design) } by {
-      any_table_approves(survey, pumps, design)
-      any_table_approves(other, pumps, design)  // Both reports go by `is_approvable` alone.
-    }
-
-    prove if two.verdict is :approve(approved) {
-      pumps.has(approved[0].pump) and approves(two, approved[0].pump)
-    }
-
-    prove (one.verdict is :approve(_)) == any design in pumps { approves(one, design) }
-    prove (two.verdict is :approve(_)) == any design in pumps { approves(two, design) }
-  }
-}
-
-spec fn with_village_of(survey: Survey, people: People) -> Survey {
-  Survey { ..survey, village: Village { ..survey.village, people } }
-}
-
-// The test is too slow for the village, which has at least this many people. Any level that is
-// predicted for that many is no deeper than the one at the test's rate. That always holds, but it
-// rests on logarithms, and so is only tested.
-spec fn is_outgrown(survey: Survey, people: People) -> Bool {
-  smaller = with_village_of(survey, people)
-  people <= survey.village.people
-    and not village.is_served(survey.village, survey.test.rate())
-    and if can_predict(smaller) {
-      predicted_level(smaller, smaller.village.needed_rate()) <= least_level(survey)
-    }
-}
-
-proof fn more_people_stay_dry(survey: Survey, people: People) {
-  spec smaller = with_village_of(survey, people)
-
-  require is_outgrown(survey, people)
-
-  claim if runs_dry(smaller) { runs_dry(survey) }
-
-  prove village.is_served(smaller.village, survey.village.needed_rate())
-  prove if is_shown_dry(smaller) { is_shown_dry(survey) }
-}
-
-proof fn fewer_people_keep_a_pump(survey: Survey, people: People, design: Pump) {
-  require is_outgrown(survey, people)
-
-  claim if may_suit(survey, design) { may_suit(with_village_of(survey, people), design) }
-}
-
-// A village that is too large for its test never gets a retest where fewer people are unsuitable.
-pub proof fn growing_earns_no_retest(survey: Survey, pumps: PumpTable, people: People) {
-  spec smaller = with_village_of(survey, people)
-
-  require is_outgrown(survey, people)
-
-  claim if assess(smaller, pumps) returns few and assess(survey, pumps) returns many {
-    if few.verdict is :unsuitable { many.verdict is :unsuitable }
-  }
-
-  more_people_stay_dry(survey, people)
-  prove every design in pumps {
-    if may_suit(survey, design) { may_suit(smaller, design) }
-  } by {
-    fewer_people_keep_a_pump(survey, people, design)
   }
 }
