@@ -1,10 +1,12 @@
-// The library's entry point: `assess` gives the verdict on a survey, and the pumps that suit it.
+// Judges a survey: `assess` gives the verdict, and the pumps that suit it. Its claims say that it
+// follows rules.stet, and the parts in proofs/ compare one assessment with another.
 part proofs/growth, proofs/spares, proofs/tables
 
 import ./forecast
 import ./installation { Installation, Obstacle, needed_pipes }
 import ./pump { Corrosion, Pump, PumpTable }
 import ./pumping_test { Flaw }
+import ./rules
 import ./survey { Survey }
 import ./units { Hundredths, Metres }
 import ./village
@@ -65,26 +67,21 @@ pub fn Objection.can_be_retested(self) -> Bool {
 
 fn Rejection.can_be_retested(self) -> Bool { @objections.all(each => each.can_be_retested()) }
 
-spec fn can_predict(survey: Survey) -> Bool {
-  pumping_test.is_adequate(survey.test, survey.criteria)
-    and village.is_served(survey.village, survey.test.rate())
-}
-
 // What the test says of the water at the village's own rate. One that is too flawed or slow to
 // predict a level may still show that the borehole runs dry, or how far the water falls at least.
 type Outlook = predicted(lowest_level: Metres) | dry | at_least(level: Metres)
 
 spec fn is_village_outlook(survey: Survey, outlook: Outlook) -> Bool {
   match outlook {
-    :predicted(lowest) => can_predict(survey)
-      and lowest == predicted_level(survey, survey.village.needed_rate())
+    :predicted(lowest) => rules.can_predict(survey)
+      and lowest == rules.predicted_level(survey, survey.village.needed_rate())
       and forecast.allows_for(lowest, survey.test, survey.dry_season, survey.village.needed_rate())
-      and if is_shown_dry(survey) { lowest > survey.borehole.main_inflow_m }
-    :dry => not can_predict(survey) and runs_dry(survey)
-    :at_least(level) => not can_predict(survey)
-      and not runs_dry(survey)
-      and not is_shown_dry(survey)
-      and level == least_level(survey)
+      and if rules.is_shown_dry(survey) { lowest > survey.borehole.main_inflow_m }
+    :dry => not rules.can_predict(survey) and rules.runs_dry(survey)
+    :at_least(level) => not rules.can_predict(survey)
+      and not rules.runs_dry(survey)
+      and not rules.is_shown_dry(survey)
+      and level == rules.least_level(survey)
       and level >= survey.test.rest_level_m + survey.dry_season.drop_m
   }
 }
@@ -111,15 +108,16 @@ fn village_outlook(survey: Survey) -> Outlook {
 fn borehole_findings(survey: Survey, outlook: Outlook) -> List<Finding> {
   proved require is_village_outlook(survey, outlook)
 
-  claim result.is_empty() == is_sound(survey)
+  claim result.is_empty() == rules.is_sound(survey)
   claim if result.has(:poor_recovery) {
     pumping_test.is_seen_not_back(survey.test, survey.criteria)
   }
 
-  claim result.all(each => each.can_be_retested()) == not is_ruled_out(survey)
-  claim if is_shown_dry(survey) { result.any(each => each is :runs_dry(_)) }
-  claim result.any(each => each is :runs_dry(_)) == runs_dry(survey)
-  claim result.has(:tested_below_inflow) == (went_below_inflow(survey) and not runs_dry(survey))
+  claim result.all(each => each.can_be_retested()) == not rules.is_ruled_out(survey)
+  claim if rules.is_shown_dry(survey) { result.any(each => each is :runs_dry(_)) }
+  claim result.any(each => each is :runs_dry(_)) == rules.runs_dry(survey)
+  claim result.has(:tested_below_inflow)
+    == (rules.went_below_inflow(survey) and not rules.runs_dry(survey))
 
   var findings = survey.test.flaws(survey.criteria).map(flaw => Finding.flawed_test(flaw))
 
@@ -145,7 +143,7 @@ fn borehole_findings(survey: Survey, outlook: Outlook) -> List<Finding> {
 
 // The same findings as `assess` gives, without trying any pump.
 pub fn findings_on(survey: Survey) -> List<Finding> {
-  claim result.is_empty() == is_sound(survey)
+  claim result.is_empty() == rules.is_sound(survey)
 
   borehole_findings(survey, village_outlook(survey))
 }
@@ -155,11 +153,11 @@ pub fn findings_on(survey: Survey) -> List<Finding> {
 fn objection_at_best(survey: Survey, pump: Pump, level: Metres) -> Objection? {
   proved require level >= survey.test.rest_level_m + survey.dry_season.drop_m
 
-  claim (result is none) == may_fit_at(survey, pump, level)
-  claim if result is none { has_a_chance(survey, pump) }
+  claim (result is none) == rules.may_fit_at(survey, pump, level)
+  claim if result is none { rules.has_a_chance(survey, pump) }
   claim result is none | some(:draws_below_inflow(none) | :cannot_install(_))
 
-  proof sum_shows_dry(survey, pump.flow_l_min)
+  proof rules.sum_shows_dry(survey, pump.flow_l_min)
   at_best = forecast.best_case_level(survey.test, survey.dry_season, pump.flow_l_min)
   if max(at_best, level) > survey.borehole.main_inflow_m { return :draws_below_inflow(none) }
 
@@ -176,13 +174,15 @@ fn install(survey: Survey, pump: Pump, outlook: Outlook) -> Installation fails O
   proved require is_village_outlook(survey, outlook)
 
   claim every pipes: Int {
-    if is_sound(survey) and suits(survey, pump, pipes) {
+    if rules.is_sound(survey) and rules.suits(survey, pump, pipes) {
       succeeds and needed_pipes(result) <= pipes
     }
   }
 
-  claim may_fit(survey, pump) == (succeeds or fails :no_forecast or fails :faster_than_test)
-  claim if succeeds or fails :no_forecast or fails :faster_than_test { has_a_chance(survey, pump) }
+  claim rules.may_fit(survey, pump) == (succeeds or fails :no_forecast or fails :faster_than_test)
+  claim if succeeds or fails :no_forecast or fails :faster_than_test {
+    rules.has_a_chance(survey, pump)
+  }
 
   if pump.flow_l_min < survey.village.needed_rate() { fail :too_slow }
   at_village_rate = match outlook {
@@ -200,7 +200,7 @@ fn install(survey: Survey, pump: Pump, outlook: Outlook) -> Installation fails O
   lowest = max(at_village_rate, at_pump_rate)
   if lowest > survey.borehole.main_inflow_m { fail :draws_below_inflow(lowest) }
 
-  proof fits_in_higher_water(survey, pump, lowest)
+  proof rules.fits_in_higher_water(survey, pump, lowest)
   installation.plan(pump, lowest, survey.borehole, survey.clearances) catch obstacle {
     fail :cannot_install(obstacle)
   }
@@ -212,19 +212,21 @@ fn fit(survey: Survey, pump: Pump, outlook: Outlook) -> Fit {
   proved require is_village_outlook(survey, outlook)
 
   claim if result is :suits(planned) {
-    planned.pump == pump and suits(survey, pump, planned.pipes) and is_safe(survey, planned)
+    planned.pump == pump
+      and rules.suits(survey, pump, planned.pipes)
+      and rules.is_safe(survey, planned)
   }
 
   claim every pipes: Int {
-    if is_sound(survey) and suits(survey, pump, pipes) {
+    if rules.is_sound(survey) and rules.suits(survey, pump, pipes) {
       result is :suits(planned) and needed_pipes(planned) <= pipes
     }
   }
 
   claim (result is :rejected(rejection) and not rejection.can_be_retested())
-    == not may_suit(survey, pump)
+    == not rules.may_suit(survey, pump)
 
-  claim if may_suit(survey, pump) { has_a_chance(survey, pump) }
+  claim if rules.may_suit(survey, pump) { rules.has_a_chance(survey, pump) }
 
   claim if result is :rejected(rejection) {
     rejection.pump == pump and rejection.objections.size > 0
@@ -255,186 +257,16 @@ fn verdict(findings: [Finding], installations: [Installation], rejections: [Reje
   }
 }
 
-spec fn went_below_inflow(survey: Survey) -> Bool {
-  any reading in survey.test.pumping { reading.level_m > survey.borehole.main_inflow_m }
-}
-
-// The test was adequate and stayed at or above the inflow, the water came back and is drinkable,
-// and the borehole can give the village's rate all season.
-pub spec fn is_sound(survey: Survey) -> Bool {
-  pumping_test.is_adequate(survey.test, survey.criteria)
-    and not went_below_inflow(survey)
-    and pumping_test.is_back_in_time(survey.test, survey.criteria)
-    and water.is_drinkable(survey.water)
-    and village.is_served(survey.village, survey.test.rate())
-    and predicted_level(survey, survey.village.needed_rate()) <= survey.borehole.main_inflow_m
-}
-
-// All that a pump must meet with this many pipes, in a borehole that is sound.
-spec fn suits(survey: Survey, design: Pump, pipes: Int) -> Bool {
-  village.is_served(survey.village, design.flow_l_min)
-    and design.flow_l_min <= survey.test.rate()
-    and pump.withstands(design, survey.water)
-    and fits(survey, design, pipes)
-}
-
-// The pump keeps the water at or above the inflow, and can work under it with this many pipes.
-spec fn fits(survey: Survey, design: Pump, pipes: Int) -> Bool {
-  level_with(survey, design) <= survey.borehole.main_inflow_m
-    and installation.can_install(
-      design,
-      pipes,
-      level_with(survey, design),
-      survey.borehole,
-      survey.clearances,
-    )
-}
-
-// Only a flawed test goes by the sum for a dry borehole.
-spec fn runs_dry(survey: Survey) -> Bool {
-  if can_predict(survey) {
-    predicted_level(survey, survey.village.needed_rate()) > survey.borehole.main_inflow_m
-  } else if pumping_test.is_adequate(survey.test, survey.criteria) {
-    least_level(survey) > survey.borehole.main_inflow_m
-  } else {
-    is_shown_dry(survey)
-  }
-}
-
-// How far the water is known to fall for a village that has no forecast. A test that was only too
-// slow shows what its own rate would do, and a flawed one leaves just the season.
-spec fn least_level(survey: Survey) -> Metres {
-  if pumping_test.is_adequate(survey.test, survey.criteria) {
-    forecast.level_at_test_rate(survey.test, survey.dry_season, survey.village.pumping_hours)
-  } else {
-    survey.test.rest_level_m + survey.dry_season.drop_m
-  }
-}
-
-// No further test or treatment could make the borehole sound.
-spec fn is_ruled_out(survey: Survey) -> Bool {
-  recovers_poorly = pumping_test.is_adequate(survey.test, survey.criteria)
-    and not pumping_test.is_back_in_time(survey.test, survey.criteria)
-  runs_dry(survey) or recovers_poorly or water.is_incurable(survey.water)
-}
-
-// Nothing that is known so far is against the pump.
-spec fn may_suit(survey: Survey, design: Pump) -> Bool {
-  may_fit(survey, design) and not pump.is_attacked(design, survey.water)
-}
-
-// The same, leaving corrosion aside. Where a pump has its own forecast, nothing else counts.
-spec fn may_fit(survey: Survey, design: Pump) -> Bool {
-  if not village.is_served(survey.village, design.flow_l_min) { return false }
-  if not can_predict(survey) {
-    may_fit_at(survey, design, least_level(survey))
-  } else if design.flow_l_min > survey.test.rate() {
-    may_fit_at(survey, design, predicted_level(survey, survey.village.needed_rate()))
-  } else {
-    any pipes: Int { fits(survey, design, pipes) }
-  }
-}
-
-// Neither this level nor the sum at the pump's flow is below the inflow, and the pump could be
-// installed with the water at this level.
-spec fn may_fit_at(survey: Survey, design: Pump, level: Metres) -> Bool {
-  0 <= level <= survey.borehole.main_inflow_m
-    and not is_shown_dry_at(survey, design.flow_l_min)
-    and any pipes: Int {
-      installation.can_install(design, pipes, level, survey.borehole, survey.clearances)
-    }
-}
-
-spec fn predicted_level(survey: Survey, rate: Hundredths) -> Metres {
-  forecast.lowest_level(survey.test, survey.dry_season, survey.village, rate)
-}
-
-spec fn level_with(survey: Survey, design: Pump) -> Metres {
-  max(
-    predicted_level(survey, survey.village.needed_rate()),
-    predicted_level(survey, design.flow_l_min),
-  )
-}
-
-// What the village depends on, in the figures that the installer is given.
-spec fn is_safe(survey: Survey, planned: Installation) -> Bool {
-  planned.intake_m >= planned.lowest_level_m + survey.clearances.below_water_m
-    and planned.lowest_level_m == level_with(survey, planned.pump)
-    and forecast.allows_for(
-      planned.lowest_level_m, survey.test, survey.dry_season, planned.pump.flow_l_min,
-    )
-    and planned.intake_m > survey.test.rest_level_m + survey.dry_season.drop_m
-    and planned.intake_m == planned.pump.pipe_m * planned.pipes + planned.pump.cylinder_m
-    and planned.intake_m + survey.clearances.above_bottom_m <= survey.borehole.depth()
-    and installation.has_true_effort(planned)
-    and installation.has_right_pipes(planned, survey.borehole, survey.clearances)
-}
-
-spec fn has_a_chance(survey: Survey, design: Pump) -> Bool {
-  not is_shown_dry_at(survey, design.flow_l_min) and fits_unpumped(survey, design)
-}
-
-// The pump could be installed with the water where the season alone would leave it.
-spec fn fits_unpumped(survey: Survey, design: Pump) -> Bool {
-  level = survey.test.rest_level_m + survey.dry_season.drop_m
-  level <= survey.borehole.depth() and any pipes: Int {
-    installation.can_install(design, pipes, level, survey.borehole, survey.clearances)
-  }
-}
-
-spec fn is_shown_dry(survey: Survey) -> Bool {
-  is_shown_dry_at(survey, survey.village.needed_rate())
-}
-
-// The rest level, the seasonal drop and some reading's drawdown add up to below the main inflow,
-// both as it was measured and when it is scaled to this flow from any measured rate.
-spec fn is_shown_dry_at(survey: Survey, flow: Hundredths) -> Bool {
-  rest = survey.test.rest_level_m.units
-  room = survey.borehole.main_inflow_m.units - rest - survey.dry_season.drop_m.units
-  room < 0 or any reading in survey.test.pumping {
-    drawdown = reading.level_m.units - rest
-    drawdown > room
-      and every rate in survey.test.rates_l_min { drawdown * flow.units > room * rate.units }
-  }
-}
-
-proof fn sum_shows_dry(survey: Survey, flow: Hundredths) {
-  require flow > 0
-
-  spec at_best = forecast.best_case_level(survey.test, survey.dry_season, flow)
-  claim is_shown_dry_at(survey, flow) == (at_best > survey.borehole.main_inflow_m)
-
-  rest = survey.test.rest_level_m.units
-  room = survey.borehole.main_inflow_m.units - rest - survey.dry_season.drop_m.units
-  deepest = survey.test.drawdown().units
-  fastest = survey.test.fastest_rate().units
-  prove (at_best > survey.borehole.main_inflow_m)
-    == (deepest * min(flow.units, fastest) > room * fastest)
-}
-
-proof fn fits_in_higher_water(survey: Survey, design: Pump, level: Metres) {
-  spec at_rest = survey.test.rest_level_m + survey.dry_season.drop_m
-
-  require at_rest <= level
-
-  claim every pipes: Int {
-    if level <= survey.borehole.main_inflow_m
-        and installation.can_install(design, pipes, level, survey.borehole, survey.clearances) {
-      fits_unpumped(survey, design)
-    }
-  }
-}
-
 pub fn assess(survey: Survey, pumps: PumpTable) -> Assessment {
   // Every survey gets an answer, unless the forecast's floats fail their own check.
   claim terminates
   claim never panics except [forecast.further_drawdown]
 
   claim if result.verdict is :approve(approved) {
-    is_sound(survey) and approved.size > 0 and every planned in approved {
+    rules.is_sound(survey) and approved.size > 0 and every planned in approved {
       pumps.has(planned.pump)
-        and suits(survey, planned.pump, planned.pipes)
-        and is_safe(survey, planned)
+        and rules.suits(survey, planned.pump, planned.pipes)
+        and rules.is_safe(survey, planned)
     }
   }
 
@@ -462,7 +294,7 @@ pub fn assess(survey: Survey, pumps: PumpTable) -> Assessment {
   // No good borehole is turned down, and no pump that suits it is left out or set too deep.
   claim every design in pumps {
     every pipes: Int {
-      if is_sound(survey) and suits(survey, design, pipes) {
+      if rules.is_sound(survey) and rules.suits(survey, design, pipes) {
         result.verdict is :approve(approved)
           and approved.any(planned => planned.pump == design and needed_pipes(planned) <= pipes)
       }
@@ -472,30 +304,30 @@ pub fn assess(survey: Survey, pumps: PumpTable) -> Assessment {
   // It is given up on exactly when no test could help, either the borehole or any of the pumps.
   // With the claims above, that leaves a retest for every other case.
   claim (result.verdict is :unsuitable)
-    == (is_ruled_out(survey) or not pumps.any(design => may_suit(survey, design)))
+    == (rules.is_ruled_out(survey) or not pumps.any(design => rules.may_suit(survey, design)))
 
   // No crew is sent back to a borehole whose readings already show that it runs dry.
-  claim if is_shown_dry(survey) { result.verdict is :unsuitable }
+  claim if rules.is_shown_dry(survey) { result.verdict is :unsuitable }
 
   // Nor for pumps that could never work.
-  claim if result.verdict is :retest { pumps.any(design => has_a_chance(survey, design)) }
+  claim if result.verdict is :retest { pumps.any(design => rules.has_a_chance(survey, design)) }
 
   // A flawed test can only show that the borehole runs dry by the sum. One that is just too slow
   // shows it by the level at its own rate. Neither gives a predicted level.
-  claim if not can_predict(survey) {
+  claim if not rules.can_predict(survey) {
     result.lowest_level_m is none
-      and result.findings.any(each => each is :runs_dry(_)) == runs_dry(survey)
+      and result.findings.any(each => each is :runs_dry(_)) == rules.runs_dry(survey)
   }
 
-  claim if can_predict(survey) {
+  claim if rules.can_predict(survey) {
     result.lowest_level_m is some(level)
-      and level == predicted_level(survey, survey.village.needed_rate())
+      and level == rules.predicted_level(survey, survey.village.needed_rate())
       and forecast.allows_for(level, survey.test, survey.dry_season, survey.village.needed_rate())
   }
 
   // A test that went below the inflow is given as a reason, unless the borehole runs dry anyway.
   claim result.findings.has(:tested_below_inflow)
-    == (went_below_inflow(survey) and not runs_dry(survey))
+    == (rules.went_below_inflow(survey) and not rules.runs_dry(survey))
 
   // Nobody is told that the water recovers poorly unless a reading shows it.
   claim if result.findings.has(:poor_recovery) {
@@ -514,7 +346,7 @@ pub fn assess(survey: Survey, pumps: PumpTable) -> Assessment {
     pumps.has(rejection.pump) and rejection.objections.size > 0
   }
 
-  claim result.findings.is_empty() == is_sound(survey)
+  claim result.findings.is_empty() == rules.is_sound(survey)
   claim if result.verdict is :approve(approved) {
     result.findings.is_empty() and approved.size + result.rejections.size == pumps.size
   } else {
@@ -528,17 +360,17 @@ pub fn assess(survey: Survey, pumps: PumpTable) -> Assessment {
   for at, design in pumps {
     invariant every done in pumps[..at] {
       every pipes: Int {
-        if is_sound(survey) and suits(survey, done, pipes) {
+        if rules.is_sound(survey) and rules.suits(survey, done, pipes) {
           installations.any(planned => planned.pump == done and needed_pipes(planned) <= pipes)
         }
       }
     }
 
     invariant (not installations.is_empty() or rejections.any(each => each.can_be_retested()))
-      == pumps[..at].any(done => may_suit(survey, done))
+      == pumps[..at].any(done => rules.may_suit(survey, done))
 
     invariant every done in pumps[..at] {
-      if may_suit(survey, done) { has_a_chance(survey, done) }
+      if rules.may_suit(survey, done) { rules.has_a_chance(survey, done) }
     }
 
     match fit(survey, design, outlook) {

@@ -4,6 +4,7 @@ import ./approval { Finding, Objection, approves }
 import ./installation { Installation }
 import ./pump { Pump, PumpTable }
 import ./pumping_test
+import ./rules
 import ./survey { Survey }
 import ./village { Hours, People, Village, max_people }
 import ./water
@@ -61,8 +62,8 @@ type Subject = pump(Pump) | borehole
 spec fn allows(survey: Survey, subject: Subject, people: People) -> Bool {
   opaque
   match subject {
-    :pump(design) => approval.is_approvable(with_people(survey, people), design)
-    :borehole => approval.is_sound(with_people(survey, people))
+    :pump(design) => rules.is_approvable(with_people(survey, people), design)
+    :borehole => rules.is_sound(with_people(survey, people))
   }
 }
 
@@ -100,9 +101,9 @@ fn most_people(survey: Survey, subject: Subject) -> Count {
 
 // No pump's approval depends on the rest of the table, so each is tried alone.
 fn installation_for(survey: Survey, design: Pump, people: People) -> Installation? {
-  claim (result is not none) == approval.is_approvable(with_people(survey, people), design)
+  claim (result is not none) == rules.is_approvable(with_people(survey, people), design)
   claim if result is some(planned) {
-    planned.pump == design and approval.is_as_approved(with_people(survey, people), planned)
+    planned.pump == design and rules.is_as_approved(with_people(survey, people), planned)
   }
 
   :approve(approved) =
@@ -121,12 +122,12 @@ spec fn is_pump_limit(survey: Survey, found: PumpCapacity) -> Bool {
     none => found.people == 0
     some(planned) => found.people > 0
       and planned.pump == found.pump
-      and approval.is_as_approved(with_people(survey, found.people), planned)
+      and rules.is_as_approved(with_people(survey, found.people), planned)
   }
 
   serves_them
     and if found.people < max_people {
-      not approval.is_approvable(with_people(survey, found.people + 1), found.pump)
+      not rules.is_approvable(with_people(survey, found.people + 1), found.pump)
     }
 }
 
@@ -167,7 +168,7 @@ spec fn is_confirmed(survey: Survey, pumps: PumpTable, found: PumpCapacity) -> B
 
 fn pump_capacity(survey: Survey, design: Pump) -> PumpCapacity {
   claim result.pump == design and is_pump_limit(survey, result)
-  claim (result.people >= survey.village.people) == approval.is_approvable(survey, design)
+  claim (result.people >= survey.village.people) == rules.is_approvable(survey, design)
 
   prove identical(with_people(survey, survey.village.people), survey)
   people = most_people(survey, :pump(design))
@@ -190,7 +191,7 @@ fn rank_pumps(survey: Survey, pumps: PumpTable) -> List<PumpCapacity> {
   claim every found in result { found.people <= result[0].people }
   claim every found in result {
     pumps.has(found.pump)
-      and (found.people >= survey.village.people) == approval.is_approvable(survey, found.pump)
+      and (found.people >= survey.village.people) == rules.is_approvable(survey, found.pump)
   }
 
   claim every found in result { is_confirmed(survey, pumps, found) }
@@ -200,7 +201,7 @@ fn rank_pumps(survey: Survey, pumps: PumpTable) -> List<PumpCapacity> {
     invariant every done in pumps[..at] { ranked.any(found => found.pump == done) }
     invariant every found in ranked {
       pumps.has(found.pump)
-        and (found.people >= survey.village.people) == approval.is_approvable(survey, found.pump)
+        and (found.people >= survey.village.people) == rules.is_approvable(survey, found.pump)
     }
 
     invariant every found in ranked { is_confirmed(survey, pumps, found) }
@@ -215,7 +216,7 @@ fn rank_pumps(survey: Survey, pumps: PumpTable) -> List<PumpCapacity> {
 }
 
 fn first_finding(survey: Survey, people: People) -> Finding? {
-  claim (result is none) == approval.is_sound(with_people(survey, people))
+  claim (result is none) == rules.is_sound(with_people(survey, people))
 
   approval.findings_on(with_people(survey, people)).first()
 }
@@ -223,12 +224,12 @@ fn first_finding(survey: Survey, people: People) -> Finding? {
 // There is no finding with that many people, and there is one with one more.
 spec fn is_borehole_limit(survey: Survey, people: Count) -> Bool {
   people > 0
-    and approval.is_sound(with_people(survey, people))
-    and if people < max_people { not approval.is_sound(with_people(survey, people + 1)) }
+    and rules.is_sound(with_people(survey, people))
+    and if people < max_people { not rules.is_sound(with_people(survey, people + 1)) }
 }
 
 fn borehole_capacity(survey: Survey) -> BoreholeCapacity {
-  claim if approval.is_sound(with_people(survey, 1)) { is_borehole_limit(survey, result.people) }
+  claim if rules.is_sound(with_people(survey, 1)) { is_borehole_limit(survey, result.people) }
 
   people = most_people(survey, :borehole)
   BoreholeCapacity {
@@ -294,7 +295,7 @@ pub fn measure(survey: Survey, pumps: PumpTable) -> Capacity {
   }
 
   // Everything is counted unless even a village of 1 has a finding.
-  claim (result.details is :counted(_)) == approval.is_sound(with_people(survey, 1))
+  claim (result.details is :counted(_)) == rules.is_sound(with_people(survey, 1))
   claim if result.details is :counted(counts) {
     is_borehole_limit(survey, counts.borehole.people)
       and are_fewest_hours(survey, pumps, counts.longer_hours)
@@ -316,7 +317,7 @@ pub fn measure(survey: Survey, pumps: PumpTable) -> Capacity {
   // nor the other way round.
   claim if result.details is :counted(counts) {
     every found in counts.pumps {
-      (found.people >= survey.village.people) == approval.is_approvable(survey, found.pump)
+      (found.people >= survey.village.people) == rules.is_approvable(survey, found.pump)
     }
   }
 

@@ -2,6 +2,7 @@
 part of approval
 
 import ../village { People, Village }
+import ../rules
 
 spec fn with_village_of(survey: Survey, people: People) -> Survey {
   Survey { ..survey, village: Village { ..survey.village, people } }
@@ -14,8 +15,8 @@ spec fn is_outgrown(survey: Survey, people: People) -> Bool {
   smaller = with_village_of(survey, people)
   people <= survey.village.people
     and not village.is_served(survey.village, survey.test.rate())
-    and if can_predict(smaller) {
-      predicted_level(smaller, smaller.village.needed_rate()) <= least_level(survey)
+    and if rules.can_predict(smaller) {
+      rules.predicted_level(smaller, smaller.village.needed_rate()) <= rules.least_level(survey)
     }
 }
 
@@ -24,16 +25,18 @@ proof fn more_people_stay_dry(survey: Survey, people: People) {
 
   require is_outgrown(survey, people)
 
-  claim if runs_dry(smaller) { runs_dry(survey) }
+  claim if rules.runs_dry(smaller) { rules.runs_dry(survey) }
 
   prove village.is_served(smaller.village, survey.village.needed_rate())
-  prove if is_shown_dry(smaller) { is_shown_dry(survey) }
+  prove if rules.is_shown_dry(smaller) { rules.is_shown_dry(survey) }
 }
 
 proof fn fewer_people_keep_a_pump(survey: Survey, people: People, design: Pump) {
   require is_outgrown(survey, people)
 
-  claim if may_suit(survey, design) { may_suit(with_village_of(survey, people), design) }
+  claim if rules.may_suit(survey, design) {
+    rules.may_suit(with_village_of(survey, people), design)
+  }
 }
 
 // A village that is too large for its test never gets a retest where fewer people are unsuitable.
@@ -48,7 +51,7 @@ pub proof fn growing_earns_no_retest(survey: Survey, pumps: PumpTable, people: P
 
   more_people_stay_dry(survey, people)
   prove every design in pumps {
-    if may_suit(survey, design) { may_suit(smaller, design) }
+    if rules.may_suit(survey, design) { rules.may_suit(smaller, design) }
   } by {
     fewer_people_keep_a_pump(survey, people, design)
   }

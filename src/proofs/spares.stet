@@ -2,6 +2,7 @@
 part of approval
 
 import ../installation { Clearances, SparePipes }
+import ../rules
 
 spec fn with_spares(survey: Survey, spare_pipes: SparePipes) -> Survey {
   Survey { ..survey, clearances: Clearances { ..survey.clearances, spare_pipes } }
@@ -10,8 +11,8 @@ spec fn with_spares(survey: Survey, spare_pipes: SparePipes) -> Survey {
 proof fn spares_change_no_rule(survey: Survey, spares: SparePipes, design: Pump) {
   spec other = with_spares(survey, spares)
 
-  claim is_approvable(other, design) == is_approvable(survey, design)
-  claim may_suit(other, design) == may_suit(survey, design)
+  claim rules.is_approvable(other, design) == rules.is_approvable(survey, design)
+  claim rules.may_suit(other, design) == rules.may_suit(survey, design)
 }
 
 // Spare pipes never change the verdict, or which pumps are accepted. That holds for a village of
@@ -27,8 +28,8 @@ pub proof fn spares_change_no_verdict(survey: Survey, pumps: PumpTable, spares: 
   }
 
   prove every design in pumps {
-    is_approvable(other, design) == is_approvable(survey, design)
-      and may_suit(other, design) == may_suit(survey, design)
+    rules.is_approvable(other, design) == rules.is_approvable(survey, design)
+      and rules.may_suit(other, design) == rules.may_suit(survey, design)
   } by {
     spares_change_no_rule(survey, spares, design)
   }

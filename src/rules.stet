@@ -1,0 +1,207 @@
+// The rules that a survey and its pumps are judged by, in the words that the claims use. Nothing
+// here runs. It is written apart from the judging in approval.stet, which is proved to follow it.
+import ./forecast
+import ./installation { Installation, needed_pipes }
+import ./pump { Pump }
+import ./pumping_test
+import ./survey { Survey }
+import ./units { Hundredths, Metres }
+import ./village
+import ./water
+
+// ---- How low the water gets ----
+
+pub spec fn can_predict(survey: Survey) -> Bool {
+  pumping_test.is_adequate(survey.test, survey.criteria)
+    and village.is_served(survey.village, survey.test.rate())
+}
+
+pub spec fn predicted_level(survey: Survey, rate: Hundredths) -> Metres {
+  forecast.lowest_level(survey.test, survey.dry_season, survey.village, rate)
+}
+
+spec fn level_with(survey: Survey, design: Pump) -> Metres {
+  max(
+    predicted_level(survey, survey.village.needed_rate()),
+    predicted_level(survey, design.flow_l_min),
+  )
+}
+
+// How far the water is known to fall for a village that has no forecast. A test that was only too
+// slow shows what its own rate would do, and a flawed one leaves just the season.
+pub spec fn least_level(survey: Survey) -> Metres {
+  if pumping_test.is_adequate(survey.test, survey.criteria) {
+    forecast.level_at_test_rate(survey.test, survey.dry_season, survey.village.pumping_hours)
+  } else {
+    survey.test.rest_level_m + survey.dry_season.drop_m
+  }
+}
+
+// The rest level, the seasonal drop and some reading's drawdown add up to below the main inflow,
+// both as it was measured and when it is scaled to this flow from any measured rate.
+spec fn is_shown_dry_at(survey: Survey, flow: Hundredths) -> Bool {
+  rest = survey.test.rest_level_m.units
+  room = survey.borehole.main_inflow_m.units - rest - survey.dry_season.drop_m.units
+  room < 0 or any reading in survey.test.pumping {
+    drawdown = reading.level_m.units - rest
+    drawdown > room
+      and every rate in survey.test.rates_l_min { drawdown * flow.units > room * rate.units }
+  }
+}
+
+pub spec fn is_shown_dry(survey: Survey) -> Bool {
+  is_shown_dry_at(survey, survey.village.needed_rate())
+}
+
+pub proof fn sum_shows_dry(survey: Survey, flow: Hundredths) {
+  require flow > 0
+
+  spec at_best = forecast.best_case_level(survey.test, survey.dry_season, flow)
+  claim is_shown_dry_at(survey, flow) == (at_best > survey.borehole.main_inflow_m)
+
+  rest = survey.test.rest_level_m.units
+  room = survey.borehole.main_inflow_m.units - rest - survey.dry_season.drop_m.units
+  deepest = survey.test.drawdown().units
+  fastest = survey.test.fastest_rate().units
+  prove (at_best > survey.borehole.main_inflow_m)
+    == (deepest * min(flow.units, fastest) > room * fastest)
+}
+
+// ---- The borehole, whichever pump is chosen ----
+
+// The test was adequate and stayed at or above the inflow, the water came back and is drinkable,
+// and the borehole can give the village's rate all season.
+pub spec fn is_sound(survey: Survey) -> Bool {
+  pumping_test.is_adequate(survey.test, survey.criteria)
+    and not went_below_inflow(survey)
+    and pumping_test.is_back_in_time(survey.test, survey.criteria)
+    and water.is_drinkable(survey.water)
+    and village.is_served(survey.village, survey.test.rate())
+    and predicted_level(survey, survey.village.needed_rate()) <= survey.borehole.main_inflow_m
+}
+
+pub spec fn went_below_inflow(survey: Survey) -> Bool {
+  any reading in survey.test.pumping { reading.level_m > survey.borehole.main_inflow_m }
+}
+
+// No further test or treatment could make the borehole sound.
+pub spec fn is_ruled_out(survey: Survey) -> Bool {
+  recovers_poorly = pumping_test.is_adequate(survey.test, survey.criteria)
+    and not pumping_test.is_back_in_time(survey.test, survey.criteria)
+  runs_dry(survey) or recovers_poorly or water.is_incurable(survey.water)
+}
+
+// Only a flawed test goes by the sum for a dry borehole.
+pub spec fn runs_dry(survey: Survey) -> Bool {
+  if can_predict(survey) {
+    predicted_level(survey, survey.village.needed_rate()) > survey.borehole.main_inflow_m
+  } else if pumping_test.is_adequate(survey.test, survey.criteria) {
+    least_level(survey) > survey.borehole.main_inflow_m
+  } else {
+    is_shown_dry(survey)
+  }
+}
+
+// ---- A pump that is approved ----
+
+// All that a pump must meet with this many pipes, in a borehole that is sound.
+pub spec fn suits(survey: Survey, design: Pump, pipes: Int) -> Bool {
+  village.is_served(survey.village, design.flow_l_min)
+    and design.flow_l_min <= survey.test.rate()
+    and pump.withstands(design, survey.water)
+    and fits(survey, design, pipes)
+}
+
+// The pump keeps the water at or above the inflow, and can work under it with this many pipes.
+spec fn fits(survey: Survey, design: Pump, pipes: Int) -> Bool {
+  level_with(survey, design) <= survey.borehole.main_inflow_m
+    and installation.can_install(
+      design,
+      pipes,
+      level_with(survey, design),
+      survey.borehole,
+      survey.clearances,
+    )
+}
+
+// What the village depends on, in the figures that the installer is given.
+pub spec fn is_safe(survey: Survey, planned: Installation) -> Bool {
+  planned.intake_m >= planned.lowest_level_m + survey.clearances.below_water_m
+    and planned.lowest_level_m == level_with(survey, planned.pump)
+    and forecast.allows_for(
+      planned.lowest_level_m, survey.test, survey.dry_season, planned.pump.flow_l_min,
+    )
+    and planned.intake_m > survey.test.rest_level_m + survey.dry_season.drop_m
+    and planned.intake_m == planned.pump.pipe_m * planned.pipes + planned.pump.cylinder_m
+    and planned.intake_m + survey.clearances.above_bottom_m <= survey.borehole.depth()
+    and installation.has_true_effort(planned)
+    and installation.has_right_pipes(planned, survey.borehole, survey.clearances)
+}
+
+// The next two leave out the rest of the table, which never changes what a pump is approved with.
+pub spec fn is_approvable(survey: Survey, design: Pump) -> Bool {
+  is_sound(survey) and any pipes: Int { suits(survey, design, pipes) }
+}
+
+pub spec fn is_as_approved(survey: Survey, planned: Installation) -> Bool {
+  is_sound(survey)
+    and suits(survey, planned.pump, planned.pipes)
+    and is_safe(survey, planned)
+    and every pipes: Int {
+      if suits(survey, planned.pump, pipes) { needed_pipes(planned) <= pipes }
+    }
+}
+
+// ---- A pump that is worth a retest ----
+
+// Nothing that is known so far is against the pump.
+pub spec fn may_suit(survey: Survey, design: Pump) -> Bool {
+  may_fit(survey, design) and not pump.is_attacked(design, survey.water)
+}
+
+// The same, leaving corrosion aside. Where a pump has its own forecast, nothing else counts.
+pub spec fn may_fit(survey: Survey, design: Pump) -> Bool {
+  if not village.is_served(survey.village, design.flow_l_min) { return false }
+  if not can_predict(survey) {
+    may_fit_at(survey, design, least_level(survey))
+  } else if design.flow_l_min > survey.test.rate() {
+    may_fit_at(survey, design, predicted_level(survey, survey.village.needed_rate()))
+  } else {
+    any pipes: Int { fits(survey, design, pipes) }
+  }
+}
+
+// Neither this level nor the sum at the pump's flow is below the inflow, and the pump could be
+// installed with the water at this level.
+pub spec fn may_fit_at(survey: Survey, design: Pump, level: Metres) -> Bool {
+  0 <= level <= survey.borehole.main_inflow_m
+    and not is_shown_dry_at(survey, design.flow_l_min)
+    and any pipes: Int {
+      installation.can_install(design, pipes, level, survey.borehole, survey.clearances)
+    }
+}
+
+pub spec fn has_a_chance(survey: Survey, design: Pump) -> Bool {
+  not is_shown_dry_at(survey, design.flow_l_min) and fits_unpumped(survey, design)
+}
+
+// The pump could be installed with the water where the season alone would leave it.
+spec fn fits_unpumped(survey: Survey, design: Pump) -> Bool {
+  level = survey.test.rest_level_m + survey.dry_season.drop_m
+  level <= survey.borehole.depth() and any pipes: Int {
+    installation.can_install(design, pipes, level, survey.borehole, survey.clearances)
+  }
+}
+
+pub proof fn fits_in_higher_water(survey: Survey, design: Pump, level: Metres) {
+  spec at_rest = survey.test.rest_level_m + survey.dry_season.drop_m
+
+  require at_rest <= level
+
+  claim every pipes: Int {
+    if level <= survey.borehole.main_inflow_m
+        and installation.can_install(design, pipes, level, survey.borehole, survey.clearances) {
+      fits_unpumped(survey, design)
+    }
+  }
+}
