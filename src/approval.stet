@@ -76,11 +76,11 @@ spec fn is_village_outlook(survey: Survey, outlook: Outlook) -> Bool {
     :predicted(lowest) => rules.can_predict(survey)
       and lowest == rules.predicted_level(survey, survey.village.needed_rate())
       and forecast.allows_for(lowest, survey.test, survey.dry_season, survey.village.needed_rate())
-      and if rules.is_shown_dry(survey) { lowest > survey.borehole.main_inflow_m }
-    :dry => not rules.can_predict(survey) and rules.runs_dry(survey)
+      and if rules.is_dry_in_best_case(survey) { lowest > survey.borehole.main_inflow_m }
+    :dry => not rules.can_predict(survey) and rules.is_judged_dry(survey)
     :at_least(level) => not rules.can_predict(survey)
-      and not rules.runs_dry(survey)
-      and not rules.is_shown_dry(survey)
+      and not rules.is_judged_dry(survey)
+      and not rules.is_dry_in_best_case(survey)
       and level == rules.least_level(survey)
       and level >= survey.test.rest_level_m + survey.dry_season.drop_m
   }
@@ -100,7 +100,7 @@ fn village_outlook(survey: Survey) -> Outlook {
     return :predicted(forecast.lowest_level(survey.test, survey.dry_season, survey.village, rate))
   }
 
-  // This is at least as deep as the sum for a dry borehole, so that needn't be made too.
+  // This is at least as deep as the best-case level, so that needn't be worked out too.
   level = forecast.level_at_test_rate(survey.test, survey.dry_season, survey.village.pumping_hours)
   if level > inflow { :dry } else { :at_least(level) }
 }
@@ -114,10 +114,10 @@ fn borehole_findings(survey: Survey, outlook: Outlook) -> List<Finding> {
   }
 
   claim result.all(each => each.can_be_retested()) == not rules.is_ruled_out(survey)
-  claim if rules.is_shown_dry(survey) { result.any(each => each is :runs_dry(_)) }
-  claim result.any(each => each is :runs_dry(_)) == rules.runs_dry(survey)
+  claim if rules.is_dry_in_best_case(survey) { result.any(each => each is :runs_dry(_)) }
+  claim result.any(each => each is :runs_dry(_)) == rules.is_judged_dry(survey)
   claim result.has(:tested_below_inflow)
-    == (rules.went_below_inflow(survey) and not rules.runs_dry(survey))
+    == (rules.went_below_inflow(survey) and not rules.is_judged_dry(survey))
 
   var findings = survey.test.flaws(survey.criteria).map(flaw => Finding.flawed_test(flaw))
 
@@ -153,11 +153,11 @@ pub fn findings_on(survey: Survey) -> List<Finding> {
 fn objection_at_best(survey: Survey, pump: Pump, level: Metres) -> Objection? {
   proved require level >= survey.test.rest_level_m + survey.dry_season.drop_m
 
-  claim (result is none) == rules.may_fit_at(survey, pump, level)
-  claim if result is none { rules.has_a_chance(survey, pump) }
+  claim (result is none) == rules.passes_without_forecast(survey, pump, level)
+  claim if result is none { rules.works_in_best_case(survey, pump) }
   claim result is none | some(:draws_below_inflow(none) | :cannot_install(_))
 
-  proof rules.sum_shows_dry(survey, pump.flow_l_min)
+  proof rules.best_case_level_shows_dry(survey, pump.flow_l_min)
   at_best = forecast.best_case_level(survey.test, survey.dry_season, pump.flow_l_min)
   if max(at_best, level) > survey.borehole.main_inflow_m { return :draws_below_inflow(none) }
 
@@ -174,14 +174,15 @@ fn install(survey: Survey, pump: Pump, outlook: Outlook) -> Installation fails O
   proved require is_village_outlook(survey, outlook)
 
   claim every pipes: Int {
-    if rules.is_sound(survey) and rules.suits(survey, pump, pipes) {
+    if rules.is_sound(survey) and rules.is_acceptable(survey, pump, pipes) {
       succeeds and needed_pipes(result) <= pipes
     }
   }
 
-  claim rules.may_fit(survey, pump) == (succeeds or fails :no_forecast or fails :faster_than_test)
+  claim rules.is_candidate_but_for_corrosion(survey, pump)
+    == (succeeds or fails :no_forecast or fails :faster_than_test)
   claim if succeeds or fails :no_forecast or fails :faster_than_test {
-    rules.has_a_chance(survey, pump)
+    rules.works_in_best_case(survey, pump)
   }
 
   if pump.flow_l_min < survey.village.needed_rate() { fail :too_slow }
@@ -200,7 +201,7 @@ fn install(survey: Survey, pump: Pump, outlook: Outlook) -> Installation fails O
   lowest = max(at_village_rate, at_pump_rate)
   if lowest > survey.borehole.main_inflow_m { fail :draws_below_inflow(lowest) }
 
-  proof rules.fits_in_higher_water(survey, pump, lowest)
+  proof rules.installs_in_higher_water(survey, pump, lowest)
   installation.plan(pump, lowest, survey.borehole, survey.clearances) catch obstacle {
     fail :cannot_install(obstacle)
   }
@@ -213,20 +214,20 @@ fn fit(survey: Survey, pump: Pump, outlook: Outlook) -> Fit {
 
   claim if result is :suits(planned) {
     planned.pump == pump
-      and rules.suits(survey, pump, planned.pipes)
+      and rules.is_acceptable(survey, pump, planned.pipes)
       and rules.is_safe(survey, planned)
   }
 
   claim every pipes: Int {
-    if rules.is_sound(survey) and rules.suits(survey, pump, pipes) {
+    if rules.is_sound(survey) and rules.is_acceptable(survey, pump, pipes) {
       result is :suits(planned) and needed_pipes(planned) <= pipes
     }
   }
 
   claim (result is :rejected(rejection) and not rejection.can_be_retested())
-    == not rules.may_suit(survey, pump)
+    == not rules.is_candidate(survey, pump)
 
-  claim if rules.may_suit(survey, pump) { rules.has_a_chance(survey, pump) }
+  claim if rules.is_candidate(survey, pump) { rules.works_in_best_case(survey, pump) }
 
   claim if result is :rejected(rejection) {
     rejection.pump == pump and rejection.objections.size > 0
@@ -265,7 +266,7 @@ pub fn assess(survey: Survey, pumps: PumpTable) -> Assessment {
   claim if result.verdict is :approve(approved) {
     rules.is_sound(survey) and approved.size > 0 and every planned in approved {
       pumps.has(planned.pump)
-        and rules.suits(survey, planned.pump, planned.pipes)
+        and rules.is_acceptable(survey, planned.pump, planned.pipes)
         and rules.is_safe(survey, planned)
     }
   }
@@ -294,7 +295,7 @@ pub fn assess(survey: Survey, pumps: PumpTable) -> Assessment {
   // No good borehole is turned down, and no pump that suits it is left out or set too deep.
   claim every design in pumps {
     every pipes: Int {
-      if rules.is_sound(survey) and rules.suits(survey, design, pipes) {
+      if rules.is_sound(survey) and rules.is_acceptable(survey, design, pipes) {
         result.verdict is :approve(approved)
           and approved.any(planned => planned.pump == design and needed_pipes(planned) <= pipes)
       }
@@ -304,19 +305,21 @@ pub fn assess(survey: Survey, pumps: PumpTable) -> Assessment {
   // It is given up on exactly when no test could help, either the borehole or any of the pumps.
   // With the claims above, that leaves a retest for every other case.
   claim (result.verdict is :unsuitable)
-    == (rules.is_ruled_out(survey) or not pumps.any(design => rules.may_suit(survey, design)))
+    == (rules.is_ruled_out(survey) or not pumps.any(design => rules.is_candidate(survey, design)))
 
   // No crew is sent back to a borehole whose readings already show that it runs dry.
-  claim if rules.is_shown_dry(survey) { result.verdict is :unsuitable }
+  claim if rules.is_dry_in_best_case(survey) { result.verdict is :unsuitable }
 
   // Nor for pumps that could never work.
-  claim if result.verdict is :retest { pumps.any(design => rules.has_a_chance(survey, design)) }
+  claim if result.verdict is :retest {
+    pumps.any(design => rules.works_in_best_case(survey, design))
+  }
 
-  // A flawed test can only show that the borehole runs dry by the sum. One that is just too slow
-  // shows it by the level at its own rate. Neither gives a predicted level.
+  // A flawed test can only show that the borehole runs dry by the best-case level. One that is just
+  // too slow shows it by the level at its own rate. Neither gives a predicted level.
   claim if not rules.can_predict(survey) {
     result.lowest_level_m is none
-      and result.findings.any(each => each is :runs_dry(_)) == rules.runs_dry(survey)
+      and result.findings.any(each => each is :runs_dry(_)) == rules.is_judged_dry(survey)
   }
 
   claim if rules.can_predict(survey) {
@@ -327,7 +330,7 @@ pub fn assess(survey: Survey, pumps: PumpTable) -> Assessment {
 
   // A test that went below the inflow is given as a reason, unless the borehole runs dry anyway.
   claim result.findings.has(:tested_below_inflow)
-    == (rules.went_below_inflow(survey) and not rules.runs_dry(survey))
+    == (rules.went_below_inflow(survey) and not rules.is_judged_dry(survey))
 
   // Nobody is told that the water recovers poorly unless a reading shows it.
   claim if result.findings.has(:poor_recovery) {
@@ -360,17 +363,17 @@ pub fn assess(survey: Survey, pumps: PumpTable) -> Assessment {
   for at, design in pumps {
     invariant every done in pumps[..at] {
       every pipes: Int {
-        if rules.is_sound(survey) and rules.suits(survey, done, pipes) {
+        if rules.is_sound(survey) and rules.is_acceptable(survey, done, pipes) {
           installations.any(planned => planned.pump == done and needed_pipes(planned) <= pipes)
         }
       }
     }
 
     invariant (not installations.is_empty() or rejections.any(each => each.can_be_retested()))
-      == pumps[..at].any(done => rules.may_suit(survey, done))
+      == pumps[..at].any(done => rules.is_candidate(survey, done))
 
     invariant every done in pumps[..at] {
-      if rules.may_suit(survey, done) { rules.has_a_chance(survey, done) }
+      if rules.is_candidate(survey, done) { rules.works_in_best_case(survey, done) }
     }
 
     match fit(survey, design, outlook) {

@@ -254,7 +254,7 @@ test "a pump with no forecast is tried at the village's level, or else at the se
   }
 }
 
-test "the sum at a pump's flow may reach the inflow, and comes before any obstacle" {
+test "the best-case level at a pump's flow may reach the inflow, and comes before any obstacle" {
   // The pump is faster than every rate, so the drawdown of 5 m isn't scaled.
   fast = Pump { ..samples.pump(), flow_l_min: 30, max_effort_n: 400 }
   var survey = samples.survey()
@@ -271,7 +271,7 @@ test "the sum at a pump's flow may reach the inflow, and comes before any obstac
 }
 
 test "a village's level below the inflow rules out a pump that is faster than the test" {
-  // The sum comes to 32 m, but the poor recovery makes for a steep forecast.
+  // The best-case level is 32 m, but the poor recovery makes for a steep forecast.
   var survey = samples.survey()
   survey.test.recovery = readings([(240, 16)])
   survey.dry_season.drop_m = 15
@@ -440,8 +440,8 @@ test "a slow test's level may reach the inflow, as may the largest village's tha
   expect assess(survey, [fast]).findings.last() is some(:runs_dry(_))
 }
 
-test "a slow test that is also flawed goes by the sum alone" {
-  // At its own rate, it would take the water to 35.904 m. The sum comes to 34.5 m.
+test "a slow test that is also flawed goes by the best-case level alone" {
+  // At its own rate, it would take the water to 35.904 m. The best-case level is 34.5 m.
   var survey = samples.survey()
   survey.test.rates_l_min = [9]
   survey.dry_season.drop_m = 17.5

@@ -11,6 +11,7 @@ import ./water
 
 // ---- How low the water gets ----
 
+// The village has a forecast only if the test was adequate, and fast enough for it.
 pub spec fn can_predict(survey: Survey) -> Bool {
   pumping_test.is_adequate(survey.test, survey.criteria)
     and village.is_served(survey.village, survey.test.rate())
@@ -20,6 +21,7 @@ pub spec fn predicted_level(survey: Survey, rate: Hundredths) -> Metres {
   forecast.lowest_level(survey.test, survey.dry_season, survey.village, rate)
 }
 
+// A pump's own forecast, which is never above the village's.
 spec fn level_with(survey: Survey, design: Pump) -> Metres {
   max(
     predicted_level(survey, survey.village.needed_rate()),
@@ -37,9 +39,10 @@ pub spec fn least_level(survey: Survey) -> Metres {
   }
 }
 
-// The rest level, the seasonal drop and some reading's drawdown add up to below the main inflow,
-// both as it was measured and when it is scaled to this flow from any measured rate.
-spec fn is_shown_dry_at(survey: Survey, flow: Hundredths) -> Bool {
+// Even the best-case level is below the main inflow. That is, the rest level, the seasonal drop and
+// some reading's drawdown add up to below it, both as that was measured and when it is scaled to
+// this flow from any measured rate.
+spec fn is_dry_in_best_case_at(survey: Survey, flow: Hundredths) -> Bool {
   rest = survey.test.rest_level_m.units
   room = survey.borehole.main_inflow_m.units - rest - survey.dry_season.drop_m.units
   room < 0 or any reading in survey.test.pumping {
@@ -49,15 +52,16 @@ spec fn is_shown_dry_at(survey: Survey, flow: Hundredths) -> Bool {
   }
 }
 
-pub spec fn is_shown_dry(survey: Survey) -> Bool {
-  is_shown_dry_at(survey, survey.village.needed_rate())
+// The same, at the village's rate.
+pub spec fn is_dry_in_best_case(survey: Survey) -> Bool {
+  is_dry_in_best_case_at(survey, survey.village.needed_rate())
 }
 
-pub proof fn sum_shows_dry(survey: Survey, flow: Hundredths) {
+pub proof fn best_case_level_shows_dry(survey: Survey, flow: Hundredths) {
   require flow > 0
 
   spec at_best = forecast.best_case_level(survey.test, survey.dry_season, flow)
-  claim is_shown_dry_at(survey, flow) == (at_best > survey.borehole.main_inflow_m)
+  claim is_dry_in_best_case_at(survey, flow) == (at_best > survey.borehole.main_inflow_m)
 
   rest = survey.test.rest_level_m.units
   room = survey.borehole.main_inflow_m.units - rest - survey.dry_season.drop_m.units
@@ -88,32 +92,33 @@ pub spec fn went_below_inflow(survey: Survey) -> Bool {
 pub spec fn is_ruled_out(survey: Survey) -> Bool {
   recovers_poorly = pumping_test.is_adequate(survey.test, survey.criteria)
     and not pumping_test.is_back_in_time(survey.test, survey.criteria)
-  runs_dry(survey) or recovers_poorly or water.is_incurable(survey.water)
+  is_judged_dry(survey) or recovers_poorly or water.is_incurable(survey.water)
 }
 
-// Only a flawed test goes by the sum for a dry borehole.
-pub spec fn runs_dry(survey: Survey) -> Bool {
+// Running dry is a reason against the borehole. That goes by the most that the test can show, so
+// only a flawed one is left with the best case.
+pub spec fn is_judged_dry(survey: Survey) -> Bool {
   if can_predict(survey) {
     predicted_level(survey, survey.village.needed_rate()) > survey.borehole.main_inflow_m
   } else if pumping_test.is_adequate(survey.test, survey.criteria) {
     least_level(survey) > survey.borehole.main_inflow_m
   } else {
-    is_shown_dry(survey)
+    is_dry_in_best_case(survey)
   }
 }
 
 // ---- A pump that is approved ----
 
 // All that a pump must meet with this many pipes, in a borehole that is sound.
-pub spec fn suits(survey: Survey, design: Pump, pipes: Int) -> Bool {
+pub spec fn is_acceptable(survey: Survey, design: Pump, pipes: Int) -> Bool {
   village.is_served(survey.village, design.flow_l_min)
     and design.flow_l_min <= survey.test.rate()
     and pump.withstands(design, survey.water)
-    and fits(survey, design, pipes)
+    and works_at_own_forecast(survey, design, pipes)
 }
 
 // The pump keeps the water at or above the inflow, and can work under it with this many pipes.
-spec fn fits(survey: Survey, design: Pump, pipes: Int) -> Bool {
+spec fn works_at_own_forecast(survey: Survey, design: Pump, pipes: Int) -> Bool {
   level_with(survey, design) <= survey.borehole.main_inflow_m
     and installation.can_install(
       design,
@@ -140,60 +145,63 @@ pub spec fn is_safe(survey: Survey, planned: Installation) -> Bool {
 
 // The next two leave out the rest of the table, which never changes what a pump is approved with.
 pub spec fn is_approvable(survey: Survey, design: Pump) -> Bool {
-  is_sound(survey) and any pipes: Int { suits(survey, design, pipes) }
+  is_sound(survey) and any pipes: Int { is_acceptable(survey, design, pipes) }
 }
 
 pub spec fn is_as_approved(survey: Survey, planned: Installation) -> Bool {
   is_sound(survey)
-    and suits(survey, planned.pump, planned.pipes)
+    and is_acceptable(survey, planned.pump, planned.pipes)
     and is_safe(survey, planned)
     and every pipes: Int {
-      if suits(survey, planned.pump, pipes) { needed_pipes(planned) <= pipes }
+      if is_acceptable(survey, planned.pump, pipes) { needed_pipes(planned) <= pipes }
     }
 }
 
 // ---- A pump that is worth a retest ----
 
 // Nothing that is known so far is against the pump.
-pub spec fn may_suit(survey: Survey, design: Pump) -> Bool {
-  may_fit(survey, design) and not pump.is_attacked(design, survey.water)
+pub spec fn is_candidate(survey: Survey, design: Pump) -> Bool {
+  is_candidate_but_for_corrosion(survey, design) and not pump.is_attacked(design, survey.water)
 }
 
-// The same, leaving corrosion aside. Where a pump has its own forecast, nothing else counts.
-pub spec fn may_fit(survey: Survey, design: Pump) -> Bool {
+// Where a pump has its own forecast, nothing else counts.
+pub spec fn is_candidate_but_for_corrosion(survey: Survey, design: Pump) -> Bool {
   if not village.is_served(survey.village, design.flow_l_min) { return false }
   if not can_predict(survey) {
-    may_fit_at(survey, design, least_level(survey))
+    passes_without_forecast(survey, design, least_level(survey))
   } else if design.flow_l_min > survey.test.rate() {
-    may_fit_at(survey, design, predicted_level(survey, survey.village.needed_rate()))
+    passes_without_forecast(survey, design, predicted_level(survey, survey.village.needed_rate()))
   } else {
-    any pipes: Int { fits(survey, design, pipes) }
+    any pipes: Int { works_at_own_forecast(survey, design, pipes) }
   }
 }
 
-// Neither this level nor the sum at the pump's flow is below the inflow, and the pump could be
-// installed with the water at this level.
-pub spec fn may_fit_at(survey: Survey, design: Pump, level: Metres) -> Bool {
+// Neither this level nor the best-case level at the pump's flow is below the inflow, and the pump
+// could be installed with the water at this level.
+pub spec fn passes_without_forecast(survey: Survey, design: Pump, level: Metres) -> Bool {
   0 <= level <= survey.borehole.main_inflow_m
-    and not is_shown_dry_at(survey, design.flow_l_min)
+    and not is_dry_in_best_case_at(survey, design.flow_l_min)
     and any pipes: Int {
       installation.can_install(design, pipes, level, survey.borehole, survey.clearances)
     }
 }
 
-pub spec fn has_a_chance(survey: Survey, design: Pump) -> Bool {
-  not is_shown_dry_at(survey, design.flow_l_min) and fits_unpumped(survey, design)
+// The least that any retest needs of a pump. It is stated apart from `is_candidate`, so that a slip
+// in that rule can't send a crew back for a pump that could never work.
+pub spec fn works_in_best_case(survey: Survey, design: Pump) -> Bool {
+  not is_dry_in_best_case_at(survey, design.flow_l_min)
+    and can_install_at_seasonal_rest(survey, design)
 }
 
 // The pump could be installed with the water where the season alone would leave it.
-spec fn fits_unpumped(survey: Survey, design: Pump) -> Bool {
+spec fn can_install_at_seasonal_rest(survey: Survey, design: Pump) -> Bool {
   level = survey.test.rest_level_m + survey.dry_season.drop_m
   level <= survey.borehole.depth() and any pipes: Int {
     installation.can_install(design, pipes, level, survey.borehole, survey.clearances)
   }
 }
 
-pub proof fn fits_in_higher_water(survey: Survey, design: Pump, level: Metres) {
+pub proof fn installs_in_higher_water(survey: Survey, design: Pump, level: Metres) {
   spec at_rest = survey.test.rest_level_m + survey.dry_season.drop_m
 
   require at_rest <= level
@@ -201,7 +209,7 @@ pub proof fn fits_in_higher_water(survey: Survey, design: Pump, level: Metres) {
   claim every pipes: Int {
     if level <= survey.borehole.main_inflow_m
         and installation.can_install(design, pipes, level, survey.borehole, survey.clearances) {
-      fits_unpumped(survey, design)
+      can_install_at_seasonal_rest(survey, design)
     }
   }
 }

@@ -25,17 +25,17 @@ proof fn more_people_stay_dry(survey: Survey, people: People) {
 
   require is_outgrown(survey, people)
 
-  claim if rules.runs_dry(smaller) { rules.runs_dry(survey) }
+  claim if rules.is_judged_dry(smaller) { rules.is_judged_dry(survey) }
 
   prove village.is_served(smaller.village, survey.village.needed_rate())
-  prove if rules.is_shown_dry(smaller) { rules.is_shown_dry(survey) }
+  prove if rules.is_dry_in_best_case(smaller) { rules.is_dry_in_best_case(survey) }
 }
 
 proof fn fewer_people_keep_a_pump(survey: Survey, people: People, design: Pump) {
   require is_outgrown(survey, people)
 
-  claim if rules.may_suit(survey, design) {
-    rules.may_suit(with_village_of(survey, people), design)
+  claim if rules.is_candidate(survey, design) {
+    rules.is_candidate(with_village_of(survey, people), design)
   }
 }
 
@@ -51,7 +51,7 @@ pub proof fn growing_earns_no_retest(survey: Survey, pumps: PumpTable, people: P
 
   more_people_stay_dry(survey, people)
   prove every design in pumps {
-    if rules.may_suit(survey, design) { rules.may_suit(smaller, design) }
+    if rules.is_candidate(survey, design) { rules.is_candidate(smaller, design) }
   } by {
     fewer_people_keep_a_pump(survey, people, design)
   }

@@ -12,7 +12,7 @@ proof fn spares_change_no_rule(survey: Survey, spares: SparePipes, design: Pump)
   spec other = with_spares(survey, spares)
 
   claim rules.is_approvable(other, design) == rules.is_approvable(survey, design)
-  claim rules.may_suit(other, design) == rules.may_suit(survey, design)
+  claim rules.is_candidate(other, design) == rules.is_candidate(survey, design)
 }
 
 // Spare pipes never change the verdict, or which pumps are accepted. That holds for a village of
@@ -29,7 +29,7 @@ pub proof fn spares_change_no_verdict(survey: Survey, pumps: PumpTable, spares: 
 
   prove every design in pumps {
     rules.is_approvable(other, design) == rules.is_approvable(survey, design)
-      and rules.may_suit(other, design) == rules.may_suit(survey, design)
+      and rules.is_candidate(other, design) == rules.is_candidate(survey, design)
   } by {
     spares_change_no_rule(survey, spares, design)
   }
