@@ -82,7 +82,7 @@ spec fn is_village_outlook(survey: Survey, outlook: Outlook) -> Bool {
       and not rules.is_judged_dry(survey)
       and not rules.is_dry_in_best_case(survey)
       and level == rules.least_level(survey)
-      and level >= survey.test.rest_level_m + survey.dry_season.drop_m
+      and level >= rules.seasonal_rest_level(survey)
   }
 }
 
@@ -93,7 +93,7 @@ fn village_outlook(survey: Survey) -> Outlook {
   inflow = survey.borehole.main_inflow_m
   if not survey.test.flaws(survey.criteria).is_empty() {
     if forecast.best_case_level(survey.test, survey.dry_season, rate) > inflow { return :dry }
-    return :at_least(survey.test.rest_level_m + survey.dry_season.drop_m)
+    return :at_least(forecast.seasonal_rest_level(survey.test, survey.dry_season))
   }
 
   if rate <= survey.test.rate() {
@@ -151,7 +151,7 @@ pub fn findings_on(survey: Survey) -> List<Finding> {
 // What already rules out a pump that has no forecast of its own, given that the water will fall at
 // least to `level`.
 fn objection_at_best(survey: Survey, pump: Pump, level: Metres) -> Objection? {
-  proved require level >= survey.test.rest_level_m + survey.dry_season.drop_m
+  proved require level >= rules.seasonal_rest_level(survey)
 
   claim (result is none) == rules.passes_without_forecast(survey, pump, level)
   claim if result is none { rules.works_in_best_case(survey, pump) }

@@ -107,6 +107,11 @@ fn further_drawdown(test: PumpingTest, run_minutes: F64, days: Days) -> Metres {
   panic("neither factor is negative, and the ranges of the readings limit both")
 }
 
+// Where the water would stand at the end of the dry season, if nobody pumped.
+pub fn seasonal_rest_level(test: PumpingTest, season: DrySeason) -> Metres {
+  test.rest_level_m + season.drop_m
+}
+
 // Whether a level allows for the whole seasonal drop, and on top of that for each drawdown that the
 // test measured, in proportion to the rate.
 pub spec fn allows_for(
@@ -139,7 +144,7 @@ pub fn lowest_level(
   at_test_rate = test.drawdown() + further_drawdown(test, run_minutes, season.days)
   drawdown = at_test_rate.mul_div(rate.units, test.rate().units, :up)
     else panic("scaling down can't overflow")
-  test.rest_level_m + season.drop_m + drawdown
+  seasonal_rest_level(test, season) + drawdown
 }
 
 // The lowest level, if the test's own rate were pumped for these hours every day. A village that
@@ -150,7 +155,7 @@ pub fn level_at_test_rate(test: PumpingTest, season: DrySeason, hours: Hours) ->
   claim allows_for(result, test, season, test.rate())
 
   drawdown = test.drawdown() + further_drawdown(test, F64(hours * 60), season.days)
-  test.rest_level_m + season.drop_m + drawdown
+  seasonal_rest_level(test, season) + drawdown
 }
 
 // How low the water would get at this rate, on the kindest view of any test, however flawed or
@@ -164,5 +169,5 @@ pub fn best_case_level(test: PumpingTest, season: DrySeason, rate: Hundredths) -
   // Rounding up keeps a level that is less than a millimetre below the inflow below it.
   drawdown = test.drawdown().mul_div(min(rate.units, fastest.units), fastest.units, :up)
     else panic("scaling down can't overflow")
-  test.rest_level_m + season.drop_m + drawdown
+  seasonal_rest_level(test, season) + drawdown
 }

@@ -11,6 +11,11 @@ import ./water
 
 // ---- How low the water gets ----
 
+// Where the water would stand at the end of the dry season, if nobody pumped.
+pub spec fn seasonal_rest_level(survey: Survey) -> Metres {
+  survey.test.rest_level_m + survey.dry_season.drop_m
+}
+
 // The village has a forecast only if the test was adequate, and fast enough for it.
 pub spec fn can_predict(survey: Survey) -> Bool {
   pumping_test.is_adequate(survey.test, survey.criteria)
@@ -35,7 +40,7 @@ pub spec fn least_level(survey: Survey) -> Metres {
   if pumping_test.is_adequate(survey.test, survey.criteria) {
     forecast.level_at_test_rate(survey.test, survey.dry_season, survey.village.pumping_hours)
   } else {
-    survey.test.rest_level_m + survey.dry_season.drop_m
+    seasonal_rest_level(survey)
   }
 }
 
@@ -43,10 +48,9 @@ pub spec fn least_level(survey: Survey) -> Metres {
 // some reading's drawdown add up to below it, both as that was measured and when it is scaled to
 // this flow from any measured rate.
 spec fn is_dry_in_best_case_at(survey: Survey, flow: Hundredths) -> Bool {
-  rest = survey.test.rest_level_m.units
-  room = survey.borehole.main_inflow_m.units - rest - survey.dry_season.drop_m.units
+  room = survey.borehole.main_inflow_m.units - seasonal_rest_level(survey).units
   room < 0 or any reading in survey.test.pumping {
-    drawdown = reading.level_m.units - rest
+    drawdown = reading.level_m.units - survey.test.rest_level_m.units
     drawdown > room
       and every rate in survey.test.rates_l_min { drawdown * flow.units > room * rate.units }
   }
@@ -63,8 +67,7 @@ pub proof fn best_case_level_shows_dry(survey: Survey, flow: Hundredths) {
   spec at_best = forecast.best_case_level(survey.test, survey.dry_season, flow)
   claim is_dry_in_best_case_at(survey, flow) == (at_best > survey.borehole.main_inflow_m)
 
-  rest = survey.test.rest_level_m.units
-  room = survey.borehole.main_inflow_m.units - rest - survey.dry_season.drop_m.units
+  room = survey.borehole.main_inflow_m.units - seasonal_rest_level(survey).units
   deepest = survey.test.drawdown().units
   fastest = survey.test.fastest_rate().units
   prove (at_best > survey.borehole.main_inflow_m)
@@ -136,7 +139,7 @@ pub spec fn is_safe(survey: Survey, planned: Installation) -> Bool {
     and forecast.allows_for(
       planned.lowest_level_m, survey.test, survey.dry_season, planned.pump.flow_l_min,
     )
-    and planned.intake_m > survey.test.rest_level_m + survey.dry_season.drop_m
+    and planned.intake_m > seasonal_rest_level(survey)
     and planned.intake_m == planned.pump.pipe_m * planned.pipes + planned.pump.cylinder_m
     and planned.intake_m + survey.clearances.above_bottom_m <= survey.borehole.depth()
     and installation.has_true_effort(planned)
@@ -193,18 +196,15 @@ pub spec fn works_in_best_case(survey: Survey, design: Pump) -> Bool {
     and can_install_at_seasonal_rest(survey, design)
 }
 
-// The pump could be installed with the water where the season alone would leave it.
 spec fn can_install_at_seasonal_rest(survey: Survey, design: Pump) -> Bool {
-  level = survey.test.rest_level_m + survey.dry_season.drop_m
+  level = seasonal_rest_level(survey)
   level <= survey.borehole.depth() and any pipes: Int {
     installation.can_install(design, pipes, level, survey.borehole, survey.clearances)
   }
 }
 
 pub proof fn installs_in_higher_water(survey: Survey, design: Pump, level: Metres) {
-  spec at_rest = survey.test.rest_level_m + survey.dry_season.drop_m
-
-  require at_rest <= level
+  require seasonal_rest_level(survey) <= level
 
   claim every pipes: Int {
     if level <= survey.borehole.main_inflow_m
