@@ -10,8 +10,27 @@ import ./village
 const example_survey: Str = embed "../examples/survey.json"
 const example_pumps: Str = embed "../examples/pumps.csv"
 
-fn with_files(survey_json: Str, pumps_csv: Str, scene: fn()) {
-  scenarios.run(main, autostart: false, files: [("s", survey_json), ("p", pumps_csv)], scene)
+// Runs the command with the survey's text in the file "s", and the pump table in "p".
+fn run_text(survey: Str, pumps: Str = example_pumps, args: Str = "s p") -> CommandResult {
+  var ran: CommandResult? = none
+  scenarios.run(main, autostart: false, files: [("s", survey), ("p", pumps)], () => {
+    ran = run_command(args)
+  })
+
+  ran else panic("the scene always runs")
+}
+
+fn run(survey: Survey, pumps: Str = example_pumps, args: Str = "s p") -> CommandResult {
+  run_text(json.encode(survey), pumps, args)
+}
+
+// A run that prints this, and exits as its verdict says. Every survey here has the example's acid
+// water, so the advice on that is added.
+fn report(text: Str) -> CommandResult {
+  CommandResult {
+    exit_code: if text.starts_with("Verdict: approve\n") { 0 } else { 1 },
+    stdout: "{text}\n\nAdvice:\n- ph is 6.2, and should be at least 6.5 and at most 8.5\n",
+  }
 }
 
 fn refused(message: Str) -> CommandResult {
@@ -37,9 +56,7 @@ test "the example is approved" with scenarios {
     - ph is 6.2, and should be at least 6.5 and at most 8.5
 
     """
-  with_files(example_survey, example_pumps, () => {
-    expect run_command("s p") == CommandResult { stdout: expected }
-  })
+  expect run_text(example_survey) == CommandResult { stdout: expected }
 }
 
 table Setback | from: Str            | to: Str              | verdict: Str {
@@ -49,11 +66,9 @@ table Setback | from: Str            | to: Str              | verdict: Str {
 
 test "any other verdict exits with 1, and gives no installation" with scenarios {
   setback = each(Setback.all)
-  with_files(example_survey.replace(setback.from, setback.to), example_pumps, () => {
-    ran = run_command("s p")
-    expect ran.exit_code == 1 and ran.stdout.starts_with("Verdict: {setback.verdict}\n")
-    expect not ran.stdout.contains("Acceptable")
-  })
+  ran = run_text(example_survey.replace(setback.from, setback.to))
+  expect ran.exit_code == 1 and ran.stdout.starts_with("Verdict: {setback.verdict}\n")
+  expect not ran.stdout.contains("Acceptable")
 }
 
 // The example survey, with another pumping test and seasonal drop.
@@ -97,10 +112,15 @@ fn levers_and_slow() -> Text {
   example_pumps.lines()[..3].join("\n") + "\nSlow,8,3,0.4,60,45,40,0.1,4,90,200,,\n"
 }
 
-// Checks the whole report on a survey that gives no forecast. `levers` is what it says of the two
-// pumps that are fast enough.
-fn expect_report(survey: Survey, verdict: Str, reasons: [Str], levers: Str) {
-  expected = """
+// Checks the whole report on a survey that gives no forecast, with `levers_and_slow` for its pumps.
+fn expect_reasons(survey: Survey, verdict: Str, reasons: [Str]) {
+  levers = if verdict == "retest" {
+    "can't be judged until the pumping test is repeated"
+  } else {
+    "would draw the water below the main inflow"
+  }
+
+  expect run(survey, levers_and_slow()) == report("""
     Verdict: {verdict}
 
     The village needs 6000 L a day, or 10 L/min.
@@ -113,22 +133,7 @@ fn expect_report(survey: Survey, verdict: Str, reasons: [Str], levers: Str) {
     - Lever with galvanised pipe: {levers}
     - Lever with galvanised pipe: would corrode at pH 6.2; it needs at least 6.5
     - Slow: gives 8 L/min, less than the village needs
-
-    Advice:
-    - ph is 6.2, and should be at least 6.5 and at most 8.5
-
-    """
-  with_files(json.encode(survey), levers_and_slow(), () => {
-    expect run_command("s p") == CommandResult { exit_code: 1, stdout: expected }
-  })
-}
-
-fn expect_unsuitable(survey: Survey, reasons: [Str]) {
-  expect_report(survey, "unsuitable", reasons, "would draw the water below the main inflow")
-}
-
-fn expect_retest(survey: Survey, reasons: [Str]) {
-  expect_report(survey, "retest", reasons, "can't be judged until the pumping test is repeated")
+    """)
 }
 
 const too_short = "the test pumped for less than 240 minutes"
@@ -137,35 +142,33 @@ const runs_dry = "the water would fall below the main inflow at 35 m"
 const went_below = "the test drew the water below the main inflow at 35 m"
 
 test "a hole that was emptied at the village's rate is unsuitable" with scenarios {
-  expect_unsuitable(emptied_at([10]), [too_short, runs_dry])
+  expect_reasons(emptied_at([10]), "unsuitable", [too_short, runs_dry])
 }
 
 test "a hole that was emptied at half the village's rate is unsuitable" with scenarios {
-  expect_unsuitable(emptied_slowly(), [too_slow, runs_dry])
+  expect_reasons(emptied_slowly(), "unsuitable", [too_slow, runs_dry])
 }
 
 test "a hole that was emptied by a much faster pump gets a retest" with scenarios {
-  expect_retest(emptied_at([30]), [too_short, went_below])
+  expect_reasons(emptied_at([30]), "retest", [too_short, went_below])
 }
 
 // At 10 of the 16 L/min, the drawdown of 32 m would be 20 m.
 test "water that would be exactly at the inflow only rules out the faster pumps" with scenarios {
   survey = emptied_at([15, 16], drop: 3)
-  expect_unsuitable(survey, [too_short, went_below])
+  expect_reasons(survey, "unsuitable", [too_short, went_below])
 
   gentle = example_pumps.replace("PVC pipe,16,", "PVC pipe,10,")
-  with_files(json.encode(survey), gentle, () => {
-    expect run_command("s p").stdout.starts_with("Verdict: retest\n")
-  })
+  expect run(survey, gentle).stdout.starts_with("Verdict: retest\n")
 }
 
 test "water that would be a millimetre below the inflow is unsuitable" with scenarios {
-  expect_unsuitable(emptied_at([15, 16], drop: 3.001), [too_short, runs_dry])
+  expect_reasons(emptied_at([15, 16], drop: 3.001), "unsuitable", [too_short, runs_dry])
 }
 
 test "a slow test's drawdown isn't scaled up" with scenarios {
   survey = pumped_slowly([22.24, 22.84, 23.44, 24.05, 24.59, 25.19, 25.8, 26.4, 26.75, 27])
-  expected = """
+  expect run(survey, levers_and_slow()) == report("""
     Verdict: unsuitable
 
     The village needs 6000 L a day, or 10 L/min.
@@ -178,16 +181,11 @@ test "a slow test's drawdown isn't scaled up" with scenarios {
     - Lever with galvanised pipe: can't be judged until the pumping test is repeated
     - Lever with galvanised pipe: would corrode at pH 6.2; it needs at least 6.5
     - Slow: gives 8 L/min, less than the village needs
-
-    Advice:
-    - ph is 6.2, and should be at least 6.5 and at most 8.5
-
-    """
-  expect_output(survey, 1, expected, pumps: levers_and_slow())
+    """)
 }
 
 test "the season alone can dry a hole that has no readings" with scenarios {
-  expect_unsuitable(survey_with([20.5, 20, 21], [], [], drop: 24), [
+  expect_reasons(survey_with([20.5, 20, 21], [], [], drop: 24), "unsuitable", [
     too_short,
     "the test has fewer than 10 pumping readings",
     "the test has no reading from half to four fifths of the way through",
@@ -202,19 +200,13 @@ test "running dry comes after the test's reasons, and before the water's" with s
   survey.water.results[0].value = 5
   bacteria =
     "e_coli_per_100_ml is 5, and should be at most 0; treat the borehole and sample it again"
-  expect_unsuitable(survey, [too_slow, runs_dry, bacteria])
-}
-
-fn expect_output(survey: Survey, exit_code: u8, stdout: Str, pumps: Str = example_pumps) {
-  with_files(json.encode(survey), pumps, () => {
-    expect run_command("s p") == CommandResult { exit_code, stdout }
-  })
+  expect_reasons(survey, "unsuitable", [too_slow, runs_dry, bacteria])
 }
 
 test "a hole that the test pump emptied gets a retest, though its rate looks steady"
     with scenarios {
   survey = pumped([60], [18, 24, 34, 45, 45, 45, 45, 45, 45, 45], recovered_to: 15)
-  expect_output(survey, 1, """
+  expect run(survey) == report("""
     Verdict: retest
 
     The village needs 6000 L a day, or 10 L/min.
@@ -226,16 +218,12 @@ test "a hole that the test pump emptied gets a retest, though its rate looks ste
     Pumps not accepted:
     - Lever with galvanised pipe: would corrode at pH 6.2; it needs at least 6.5
     - Direct action: needs its intake at 30.4 m, and reaches 15 m
-
-    Advice:
-    - ph is 6.2, and should be at least 6.5 and at most 8.5
-
     """)
 }
 
 test "a test may take the water down to the main inflow" with scenarios {
   survey = pumped([60], [18, 24, 34, 35, 35, 35, 35, 35, 35, 35], recovered_to: 11.5)
-  expect_output(survey, 0, """
+  expect run(survey) == report("""
     Verdict: approve
 
     The village needs 6000 L a day, or 10 L/min.
@@ -248,10 +236,6 @@ test "a test may take the water down to the main inflow" with scenarios {
     Pumps not accepted:
     - Lever with galvanised pipe: would corrode at pH 6.2; it needs at least 6.5
     - Direct action: needs its intake at 27.4 m, and reaches 15 m
-
-    Advice:
-    - ph is 6.2, and should be at least 6.5 and at most 8.5
-
     """)
 }
 
@@ -266,24 +250,18 @@ fn example_with_recovery(recovery: [(Minutes, Depth)]) -> Survey {
 
 test "a poor recovery can't pass by being entered as drawdowns" with scenarios {
   levels = json.encode(example_with_recovery([(10, 16.9), (60, 16.5), (240, 16)]))
-  with_files(levels, example_pumps, () => {
-    expect run_command("s p").stdout.starts_with("Verdict: unsuitable\n")
-  })
+  expect run_text(levels).stdout.starts_with("Verdict: unsuitable\n")
 
   drawdowns = levels.replace("16.900", "4.9").replace("16.500", "4.5").replace("16.000", "4")
-  with_files(drawdowns, example_pumps, () => {
-    expect run_command("s p") == refused("s: {above_rest}")
-  })
+  expect run_text(drawdowns) == refused("s: {above_rest}")
 }
 
 test "a pumping reading that is too far above the rest level is refused" with scenarios {
-  with_files(example_survey.replace("14.63", "11.499"), example_pumps, () => {
-    expect run_command("s p") == refused("s: {above_rest}")
-  })
+  expect run_text(example_survey.replace("14.63", "11.499")) == refused("s: {above_rest}")
 }
 
 test "a reading at minute 0 doesn't show that the water came back" with scenarios {
-  expect_output(example_with_recovery([(0, 12)]), 1, """
+  expect run(example_with_recovery([(0, 12)])) == report("""
     Verdict: retest
 
     The village needs 6000 L a day, or 10 L/min.
@@ -297,10 +275,6 @@ test "a reading at minute 0 doesn't show that the water came back" with scenario
     - Lever with galvanised pipe: would corrode at pH 6.2; it needs at least 6.5
     - Deep lever with stainless pipe: can't be judged until the pumping test is repeated
     - Direct action: needs its intake at 18.4 m, and reaches 15 m
-
-    Advice:
-    - ph is 6.2, and should be at least 6.5 and at most 8.5
-
     """)
 }
 
@@ -308,7 +282,7 @@ test "no crew is sent back for a pump that can't reach the water" with scenarios
   var survey = json.decode<Survey>(example_survey)
   survey.test.rates_l_min = [17]
   rows = example_pumps.lines()
-  expected = """
+  expect run(survey, "{rows[0]}\n{rows[4]}\n") == report("""
     Verdict: unsuitable
 
     The village needs 6000 L a day, or 10 L/min.
@@ -316,18 +290,13 @@ test "no crew is sent back for a pump that can't reach the water" with scenarios
 
     Pumps not accepted:
     - Direct action: needs its intake at 24.4 m, and reaches 15 m
-
-    Advice:
-    - ph is 6.2, and should be at least 6.5 and at most 8.5
-
-    """
-  expect_output(survey, 1, expected, pumps: "{rows[0]}\n{rows[4]}\n")
+    """)
 }
 
 test "a hole that was emptied at the slowest pump's rate is unsuitable" with scenarios {
   var survey = emptied_at([12])
   survey.village.people = 100
-  expect_output(survey, 1, """
+  expect run(survey) == report("""
     Verdict: unsuitable
 
     The village needs 2700 L a day, or 4.5 L/min.
@@ -342,24 +311,18 @@ test "a hole that was emptied at the slowest pump's rate is unsuitable" with sce
     - Lever with galvanised pipe: would corrode at pH 6.2; it needs at least 6.5
     - Deep lever with stainless pipe: would draw the water below the main inflow
     - Direct action: would draw the water below the main inflow
-
-    Advice:
-    - ph is 6.2, and should be at least 6.5 and at most 8.5
-
     """)
 }
 
 test "a centimetre left of a 4 cm drawdown is no poor recovery" with scenarios {
   levels: List<Depth> = [12.02, 12.02, 12.02, 12.03, 12.03, 12.03, 12.03, 12.04, 12.04, 12.04]
   survey = pumped([20.5, 20, 21], levels, recovered_to: 12.01)
-  with_files(json.encode(survey), example_pumps, () => {
-    expect run_command("s p").stdout.starts_with("Verdict: approve\n")
-  })
+  expect run(survey).stdout.starts_with("Verdict: approve\n")
 }
 
 test "water that is 5 cm below rest has come back, and still sets the trend" with scenarios {
   levels: List<Depth> = [12.06, 12.06, 12.07, 12.07, 12.08, 12.08, 12.09, 12.09, 12.1, 12.1]
-  expect_output(pumped([20.5, 20, 21], levels, recovered_to: 12.05), 0, """
+  expect run(pumped([20.5, 20, 21], levels, recovered_to: 12.05)) == report("""
     Verdict: approve
 
     The village needs 6000 L a day, or 10 L/min.
@@ -372,10 +335,6 @@ test "water that is 5 cm below rest has come back, and still sets the trend" wit
     Pumps not accepted:
     - Lever with galvanised pipe: would corrode at pH 6.2; it needs at least 6.5
     - Direct action: needs its intake at 18.4 m, and reaches 15 m
-
-    Advice:
-    - ph is 6.2, and should be at least 6.5 and at most 8.5
-
     """)
 }
 
@@ -393,9 +352,7 @@ table SurveySlip | from: Str            | to: Str               | message: Str {
 
 test "a mistake in the survey is refused" with scenarios {
   slip = each(SurveySlip.all)
-  with_files(example_survey.replace(slip.from, slip.to), example_pumps, () => {
-    expect run_command("s p") == refused("s: {slip.message}")
-  })
+  expect run_text(example_survey.replace(slip.from, slip.to)) == refused("s: {slip.message}")
 }
 
 table TableSlip | from: Str       | to: Str               | message: Str {
@@ -412,34 +369,27 @@ table TableSlip | from: Str       | to: Str               | message: Str {
 
 test "a mistake in the pump table is refused" with scenarios {
   slip = each(TableSlip.all)
-  with_files(example_survey, example_pumps.replace(slip.from, slip.to), () => {
-    expect run_command("s p") == refused("p: {slip.message}")
-  })
+  expect run_text(example_survey, example_pumps.replace(slip.from, slip.to))
+    == refused("p: {slip.message}")
 }
 
 test "extra columns, and spaces around a cell, change nothing" with scenarios {
   padded = example_pumps.lines().map(line => line.replace(",", " , ") + ",price\n").join("")
-  files: List<(Str, [u8])> = [("s", example_survey), ("p", example_pumps), ("padded", padded)]
-  scenarios.run(main, autostart: false, files: files, () => {
-    expect run_command("s padded") == run_command("s p")
-  })
+  expect run_text(example_survey, padded) == run_text(example_survey)
 }
 
 test "a missing file or operand is refused" with scenarios {
-  with_files(example_survey, example_pumps, () => {
-    expect run_command(each("x p", "s x")) == refused(`"x": no such file or folder`)
-    expect run_command("s").exit_code == 2
-  })
+  expect run_text(example_survey, args: each("x p", "s x"))
+    == refused(`"x": no such file or folder`)
+  expect run_text(example_survey, args: "s").exit_code == 2
 }
 
 // Checks that the option adds an empty line and this to the usual report, and changes nothing else.
 fn expect_capacity(survey: Survey, exit_code: u8, added: Str, pumps: Str = example_pumps) {
-  with_files(json.encode(survey), pumps, () => {
-    usual = run_command("s p")
-    expect usual.exit_code == exit_code
-    expect run_command("--capacity s p")
-      == CommandResult { ..usual, stdout: "{usual.stdout}\n{added}" }
-  })
+  usual = run(survey, pumps)
+  expect usual.exit_code == exit_code
+  expect run(survey, pumps, "--capacity s p")
+    == CommandResult { ..usual, stdout: "{usual.stdout}\n{added}" }
 }
 
 fn example_with_people(people: village.People) -> Survey {
@@ -502,7 +452,7 @@ test "longer hours don't help where the pumps draw the water too low" with scena
 test "a test that is too slow for the village still counts for fewer people" with scenarios {
   var survey = example_with_people(400)
   survey.test.rates_l_min = [13]
-  expect_output(survey, 1, """
+  expect run(survey) == report("""
     Verdict: retest
 
     The village needs 9300 L a day, or 15.5 L/min.
@@ -516,10 +466,6 @@ test "a test that is too slow for the village still counts for fewer people" wit
     - Lever with galvanised pipe: would corrode at pH 6.2; it needs at least 6.5
     - Deep lever with stainless pipe: gives 12 L/min, less than the village needs
     - Direct action: needs its intake at 27.4 m, and reaches 15 m
-
-    Advice:
-    - ph is 6.2, and should be at least 6.5 and at most 8.5
-
     """)
 
   expect_capacity(survey, 1, """
@@ -599,17 +545,13 @@ test "other litres stay as they are, and may leave water for one person" with sc
 
 test "bad input is refused in the same way with --capacity" with scenarios {
   slip = each(SurveySlip.all)
-  with_files(example_survey.replace(slip.from, slip.to), example_pumps, () => {
-    expect run_command("--capacity s p") == refused("s: {slip.message}")
-  })
+  expect run_text(example_survey.replace(slip.from, slip.to), args: "--capacity s p")
+    == refused("s: {slip.message}")
 }
 
 test "--help explains --capacity" with scenarios {
-  with_files(example_survey, example_pumps, () => {
-    expect run_command("--help").stdout
-      .lines()
-      .any(line => line.contains("--capacity") and line.contains("how many people"))
-  })
+  help = run_text(example_survey, args: "--help").stdout
+  expect help.lines().any(line => line.contains("--capacity") and line.contains("how many people"))
 }
 
 fn example_with_spares(spare_pipes: SparePipes) -> Survey {
@@ -623,9 +565,9 @@ fn example_asking_for(value: Str) -> Text {
   example_survey.replace(`"above_bottom_m": 3`, `"above_bottom_m": 3, "spare_pipes": ` + value)
 }
 
-// Checks the whole report on the example, of which spare pipes only change these two lines.
-fn expect_spares(asked: Int, pvc: Str, stainless: Str) {
-  expected = """
+// The report on the example, of which spare pipes only change these two lines.
+fn example_report(pvc: Str, stainless: Str) -> CommandResult {
+  report("""
     Verdict: approve
 
     The village needs 6000 L a day, or 10 L/min.
@@ -638,41 +580,30 @@ fn expect_spares(asked: Int, pvc: Str, stainless: Str) {
     Pumps not accepted:
     - Lever with galvanised pipe: would corrode at pH 6.2; it needs at least 6.5
     - Direct action: needs its intake at 24.4 m, and reaches 15 m
-
-    Advice:
-    - ph is 6.2, and should be at least 6.5 and at most 8.5
-
-    """
-  with_files(example_asking_for("{asked}"), example_pumps, () => {
-    expect run_command("s p") == CommandResult { stdout: expected }
-  })
+    """)
 }
 
 test "a line gives all the pipes, with the spare ones in brackets" with scenarios {
-  expect_spares(
-    1,
+  expect run_text(example_asking_for("1")) == example_report(
     "9 pipes of 2.85 m (1 spare), intake at 26.35 m, lowest water 20.668 m, effort 172 N",
     "9 pipes of 3 m (1 spare), intake at 27.4 m, lowest water 19.699 m, effort 97 N",
   )
 }
 
 test "asking for 0 spare pipes is the same as leaving them out" with scenarios {
-  expect_spares(
-    0,
+  expect run_text(example_asking_for("0")) == example_report(
     "8 pipes of 2.85 m, intake at 23.5 m, lowest water 20.668 m, effort 167 N",
     "8 pipes of 3 m, intake at 24.4 m, lowest water 19.699 m, effort 93 N",
   )
 }
 
 test "spare pipes put no pump in the screen or on the bottom" with scenarios {
-  expect_spares(
-    3,
+  expect run_text(example_asking_for("3")) == example_report(
     "11 pipes of 2.85 m (3 spare), intake at 32.05 m, lowest water 20.668 m, effort 183 N",
     "10 pipes of 3 m (2 spare of 3 asked for), intake at 30.4 m, lowest water 19.699 m, effort 101 N",
   )
 
-  expect_spares(
-    10,
+  expect run_text(example_asking_for("10")) == example_report(
     "15 pipes of 2.85 m (7 spare of 10 asked for), intake at 43.45 m, lowest water 20.668 m, effort 204 N",
     "14 pipes of 3 m (6 spare of 10 asked for), intake at 42.4 m, lowest water 19.699 m, effort 118 N",
   )
@@ -680,11 +611,9 @@ test "spare pipes put no pump in the screen or on the bottom" with scenarios {
 
 test "a pump with no room for a spare pipe is still accepted, and says so" with scenarios {
   short = example_pumps.replace("0.7,90,45,", "0.7,90,26,")
-  with_files(example_asking_for("1"), short, () => {
-    expect run_command("s p").stdout.contains(
-      "- Lever with PVC pipe: 8 pipes of 2.85 m (0 spare of 1 asked for), intake at 23.5 m, lowest water 20.668 m, effort 167 N\n"
-    )
-  })
+  expect run_text(example_asking_for("1"), short).stdout.contains(
+    "- Lever with PVC pipe: 8 pipes of 2.85 m (0 spare of 1 asked for), intake at 23.5 m, lowest water 20.668 m, effort 167 N\n"
+  )
 }
 
 test "a pump that needs one pipe may have more spare ones" with scenarios {
@@ -695,7 +624,7 @@ test "a pump that needs one pipe may have more spare ones" with scenarios {
   survey.test.rest_level_m = 1
   for at, level in levels { survey.test.pumping[at].level_m = level }
   survey.test.recovery = readings([(1, 1.474), (10, 1.278), (60, 1.138)])
-  expect_output(survey, 0, """
+  expect run(survey) == report("""
     Verdict: approve
 
     The village needs 6000 L a day, or 10 L/min.
@@ -708,10 +637,6 @@ test "a pump that needs one pipe may have more spare ones" with scenarios {
 
     Pumps not accepted:
     - Lever with galvanised pipe: would corrode at pH 6.2; it needs at least 6.5
-
-    Advice:
-    - ph is 6.2, and should be at least 6.5 and at most 8.5
-
     """)
 }
 
@@ -727,7 +652,7 @@ test "a deep borehole takes all 10 spare pipes" with scenarios {
   }
 
   rows = example_pumps.lines()
-  expected = """
+  expect run(survey, "{rows[0]}\n{rows[3]}\n{rows[4]}\n") == report("""
     Verdict: approve
 
     The village needs 6000 L a day, or 10 L/min.
@@ -738,18 +663,13 @@ test "a deep borehole takes all 10 spare pipes" with scenarios {
 
     Pumps not accepted:
     - Direct action: needs its intake at 24.4 m, and reaches 15 m
-
-    Advice:
-    - ph is 6.2, and should be at least 6.5 and at most 8.5
-
-    """
-  expect_output(survey, 0, expected, pumps: "{rows[0]}\n{rows[3]}\n{rows[4]}\n")
+    """)
 }
 
 test "spare pipes change nothing in a retest" with scenarios {
   var survey = example_with_spares(2)
   survey.water.results.retain(each => each.test != "arsenic_mg_l")
-  expect_output(survey, 1, """
+  expect run(survey) == report("""
     Verdict: retest
 
     The village needs 6000 L a day, or 10 L/min.
@@ -761,17 +681,13 @@ test "spare pipes change nothing in a retest" with scenarios {
     Pumps not accepted:
     - Lever with galvanised pipe: would corrode at pH 6.2; it needs at least 6.5
     - Direct action: needs its intake at 24.4 m, and reaches 15 m
-
-    Advice:
-    - ph is 6.2, and should be at least 6.5 and at most 8.5
-
     """)
 }
 
 test "the installations under --capacity get their spare pipes" with scenarios {
   var survey = example_with_spares(2)
   survey.village.people = 450
-  expect_output(survey, 1, """
+  expect run(survey) == report("""
     Verdict: unsuitable
 
     The village needs 10400 L a day, or 17.34 L/min.
@@ -783,10 +699,6 @@ test "the installations under --capacity get their spare pipes" with scenarios {
     - Lever with galvanised pipe: would corrode at pH 6.2; it needs at least 6.5
     - Deep lever with stainless pipe: gives 12 L/min, less than the village needs
     - Direct action: needs its intake at 24.4 m, and reaches 15 m
-
-    Advice:
-    - ph is 6.2, and should be at least 6.5 and at most 8.5
-
     """)
 
   expect_capacity(survey, 1, """
@@ -812,7 +724,7 @@ test "a line says how many spare pipes were asked for if it has fewer" with scen
   ]
 
   survey.test.pumping[3].level_m = 16.9
-  expect_output(survey, 0, """
+  expect run(survey) == report("""
     Verdict: approve
 
     The village needs 6000 L a day, or 10 L/min.
@@ -825,10 +737,6 @@ test "a line says how many spare pipes were asked for if it has fewer" with scen
     Pumps not accepted:
     - Lever with galvanised pipe: would corrode at pH 6.2; it needs at least 6.5
     - Direct action: needs its intake at 24.4 m, and reaches 15 m
-
-    Advice:
-    - ph is 6.2, and should be at least 6.5 and at most 8.5
-
     """)
 
   expect_capacity(survey, 0, """
@@ -855,9 +763,8 @@ table SpareSlip | value: Str | message: Str {
 
 test "any other value for spare_pipes is refused by name" with scenarios {
   slip = each(SpareSlip.all)
-  with_files(example_asking_for(slip.value), example_pumps, () => {
-    expect run_command("s p") == refused("s: \"clearances.spare_pipes\": {slip.message}")
-  })
+  expect run_text(example_asking_for(slip.value))
+    == refused("s: \"clearances.spare_pipes\": {slip.message}")
 }
 
 // The example survey, with these in place of its pumping readings after minute 120.
@@ -869,7 +776,7 @@ fn example_ending_with(late: [(Minutes, Depth)]) -> Survey {
 
 test "a plunge in the last fifth of the test sets the trend" with scenarios {
   survey = example_ending_with([(200, 16.92), (210, 17.7), (220, 18.5), (230, 19.3), (240, 20)])
-  expect_output(survey, 1, """
+  expect run(survey) == report("""
     Verdict: unsuitable
 
     The village needs 6000 L a day, or 10 L/min.
@@ -884,15 +791,11 @@ test "a plunge in the last fifth of the test sets the trend" with scenarios {
     - Lever with galvanised pipe: would corrode at pH 6.2; it needs at least 6.5
     - Deep lever with stainless pipe: would draw the water down to 48.58 m, below the main inflow
     - Direct action: would draw the water down to 48.754 m, below the main inflow
-
-    Advice:
-    - ph is 6.2, and should be at least 6.5 and at most 8.5
-
     """)
 }
 
 test "a dip in the last minutes is spread over the last tenth of the test" with scenarios {
-  expect_output(example_ending_with([(180, 16.88), (230, 16.98), (240, 17.3)]), 0, """
+  expect run(example_ending_with([(180, 16.88), (230, 16.98), (240, 17.3)])) == report("""
     Verdict: approve
 
     The village needs 6000 L a day, or 10 L/min.
@@ -905,16 +808,12 @@ test "a dip in the last minutes is spread over the last tenth of the test" with 
     Pumps not accepted:
     - Lever with galvanised pipe: would corrode at pH 6.2; it needs at least 6.5
     - Direct action: needs its intake at 27.4 m, and reaches 15 m
-
-    Advice:
-    - ph is 6.2, and should be at least 6.5 and at most 8.5
-
     """)
 }
 
 test "a slightly shallower last reading doesn't hide a plunge" with scenarios {
   survey = example_ending_with([(180, 18.5), (210, 20), (240, 22), (245, 21)])
-  expect_output(survey, 1, """
+  expect run(survey) == report("""
     Verdict: unsuitable
 
     The village needs 6000 L a day, or 10 L/min.
@@ -929,10 +828,6 @@ test "a slightly shallower last reading doesn't hide a plunge" with scenarios {
     - Lever with galvanised pipe: would corrode at pH 6.2; it needs at least 6.5
     - Deep lever with stainless pipe: would draw the water down to 42.765 m, below the main inflow
     - Direct action: would draw the water down to 44.008 m, below the main inflow
-
-    Advice:
-    - ph is 6.2, and should be at least 6.5 and at most 8.5
-
     """)
 }
 
@@ -942,7 +837,7 @@ fn rose_at(minute: Int) -> Text {
 
 test "a test pump that falters at the end gets a retest" with scenarios {
   survey = example_ending_with([(180, 18.5), (210, 20), (240, 22), (245, 19)])
-  expect_output(survey, 1, """
+  expect run(survey) == report("""
     Verdict: retest
 
     The village needs 6000 L a day, or 10 L/min.
@@ -956,27 +851,23 @@ test "a test pump that falters at the end gets a retest" with scenarios {
     - Lever with galvanised pipe: would corrode at pH 6.2; it needs at least 6.5
     - Deep lever with stainless pipe: can't be judged until the pumping test is repeated
     - Direct action: needs its intake at 18.4 m, and reaches 15 m
-
-    Advice:
-    - ph is 6.2, and should be at least 6.5 and at most 8.5
-
     """)
 }
 
 test "a pause in pumping doesn't condemn a good borehole" with scenarios {
-  expect_retest(example_ending_with([(180, 13.9), (240, 17)]), [rose_at(180)])
+  expect_reasons(example_ending_with([(180, 13.9), (240, 17)]), "retest", [rose_at(180)])
 }
 
 test "a test pump that broke down doesn't pass for a full test" with scenarios {
   levels: List<Depth> = [14.63, 14.93, 15.23, 15.53, 15.8, 16.1, 12.3, 12.1, 12.05, 12]
-  expect_retest(pumped([20.5, 20, 21], levels, recovered_to: 12), [rose_at(60)])
+  expect_reasons(pumped([20.5, 20, 21], levels, recovered_to: 12), "retest", [rose_at(60)])
 }
 
 test "a rise is one reason, after the test's other flaws and before its speed" with scenarios {
   var survey = example_ending_with([(180, 13.9), (200, 17), (230, 14)])
   survey.test.rates_l_min = [5]
   survey.test.recovery = []
-  expect_retest(survey, [
+  expect_reasons(survey, "retest", [
     too_short,
     "the readings don't show whether the water came back in as long as it was pumped",
     rose_at(180),
@@ -987,7 +878,7 @@ test "a rise is one reason, after the test's other flaws and before its speed" w
 test "an early surge doesn't hide poor recovery, and still deepens the forecast" with scenarios {
   var survey = example_with_recovery([(1, 16.5), (60, 15), (240, 13.8)])
   survey.test.pumping[0].level_m = 21
-  expect_output(survey, 1, """
+  expect run(survey) == report("""
     Verdict: unsuitable
 
     The village needs 6000 L a day, or 10 L/min.
@@ -999,10 +890,6 @@ test "an early surge doesn't hide poor recovery, and still deepens the forecast"
     Pumps not accepted:
     - Lever with galvanised pipe: would corrode at pH 6.2; it needs at least 6.5
     - Direct action: needs its intake at 30.4 m, and reaches 15 m
-
-    Advice:
-    - ph is 6.2, and should be at least 6.5 and at most 8.5
-
     """)
 }
 
@@ -1016,11 +903,10 @@ fn example_at_12_litres(people: village.People, drop: Depth) -> Survey {
 
 test "a borehole that runs dry for 300 people does so for 310" with scenarios {
   pumps = example_pumps.replace("4,80,250", "4,80,400")
-  with_files(json.encode(example_at_12_litres(300, drop: 17.5)), pumps, () => {
-    expect run_command("s p").stdout.starts_with("Verdict: unsuitable\n")
-  })
+  expect run(example_at_12_litres(300, drop: 17.5), pumps).stdout
+    .starts_with("Verdict: unsuitable\n")
 
-  expected = """
+  expect run(example_at_12_litres(310, drop: 17.5), pumps) == report("""
     Verdict: unsuitable
 
     The village needs 7320 L a day, or 12.2 L/min.
@@ -1035,16 +921,11 @@ test "a borehole that runs dry for 300 people does so for 310" with scenarios {
     - Lever with galvanised pipe: would corrode at pH 6.2; it needs at least 6.5
     - Deep lever with stainless pipe: gives 12 L/min, less than the village needs
     - Direct action: would draw the water below the main inflow
-
-    Advice:
-    - ph is 6.2, and should be at least 6.5 and at most 8.5
-
-    """
-  expect_output(example_at_12_litres(310, drop: 17.5), 1, expected, pumps)
+    """)
 }
 
 test "after a slow test, pumps are tried at the level that its own rate leads to" with scenarios {
-  expect_output(example_at_12_litres(310, drop: 15), 1, """
+  expect run(example_at_12_litres(310, drop: 15)) == report("""
     Verdict: unsuitable
 
     The village needs 7320 L a day, or 12.2 L/min.
@@ -1058,9 +939,5 @@ test "after a slow test, pumps are tried at the level that its own rate leads to
     - Lever with galvanised pipe: would corrode at pH 6.2; it needs at least 6.5
     - Deep lever with stainless pipe: gives 12 L/min, less than the village needs
     - Direct action: needs its intake at 42.4 m, and reaches 15 m
-
-    Advice:
-    - ph is 6.2, and should be at least 6.5 and at most 8.5
-
     """)
 }
