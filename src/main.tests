@@ -1,11 +1,9 @@
 // These tests run the real main on a simulated machine, with the files in examples/.
 import server/scenarios { CommandResult, run_command }
-import ./borehole
-import ./installation { SparePipes }
+import ./borehole { Borehole, Section }
 import ./pumping_test { Rates }
 import ./samples { readings }
 import ./units { Depth, Minutes }
-import ./village
 
 const example_survey: Str = embed "../examples/survey.json"
 const example_pumps: Str = embed "../examples/pumps.csv"
@@ -71,45 +69,45 @@ test "any other verdict exits with 1, and gives no installation" with scenarios 
   expect not ran.stdout.contains("Acceptable")
 }
 
-// The example survey, with another pumping test and seasonal drop.
-fn survey_with(
-  take rates: Rates,
-  pumping: [(Minutes, Depth)],
-  recovery: [(Minutes, Depth)],
-  drop: Depth = 4,
-) -> Survey {
-  var survey = json.decode<Survey>(example_survey)
+fn example() -> Survey { json.decode<Survey>(example_survey) }
+
+// The example, with a test pump that had to stop after 40 minutes, with the water at 44 m.
+fn emptied_at(take rates: Rates) -> Survey {
+  minutes: List<Int> = [1, 2, 3, 4, 6, 8, 10, 15, 20, 30, 40]
+  var survey = example()
   survey.test.rates_l_min = rates
-  survey.test.pumping = readings(pumping)
-  survey.test.recovery = readings(recovery)
-  survey.dry_season.drop_m = drop
+  survey.test.pumping =
+    readings(minutes.map(at => (Minutes.units(100 * at), Depth.units(12_000 + 800 * at))))
+  survey.test.recovery = readings([(40, 41), (240, 33)])
   survey
 }
 
-// The pump had to stop after 40 minutes, with the water at 44 m.
-fn emptied_at(take rates: Rates, drop: Depth = 4) -> Survey {
-  minutes: List<Int> = [1, 2, 3, 4, 6, 8, 10, 15, 20, 30, 40]
-  pumping = minutes.map(minute => (Minutes.units(100 * minute), Depth.units(12_000 + 800 * minute)))
-  survey_with(rates, pumping, [(40, 41), (240, 33)], drop)
-}
-
-// A test of the full length, with a level for each of the example's times.
+// The example, with these levels at its ten times of pumping, and one reading 240 minutes later.
 fn pumped(take rates: Rates, levels: [Depth], recovered_to: Depth) -> Survey {
-  minutes: List<Minutes> = [1, 2, 4, 8, 15, 30, 60, 120, 180, 240]
-  pumping = List.filled_by(minutes.size, at => (minutes[at], levels[at]))
-  survey_with(rates, pumping, [(240, recovered_to)])
+  var survey = example()
+  survey.test.rates_l_min = rates
+  for at, edit reading in survey.test.pumping { reading.level_m = levels[at] }
+  survey.test.recovery = readings([(240, recovered_to)])
+  survey
 }
 
-// A full test, but at half the village's rate.
-fn pumped_slowly(levels: [Depth]) -> Survey { pumped([5], levels, recovered_to: 12.5) }
-
+// A full test at half the village's rate, which takes the water down to 43.8 m.
 fn emptied_slowly() -> Survey {
-  pumped_slowly([20, 23.01, 26.02, 29.03, 31.76, 34.77, 37.78, 40.79, 42.55, 43.8])
+  levels: List<Depth> = [20, 23.01, 26.02, 29.03, 31.76, 34.77, 37.78, 40.79, 42.55, 43.8]
+  pumped([5], levels, recovered_to: 12.5)
 }
 
-// The example's two lever pumps, and one that is too slow for its village.
+const pvc = example_pumps.lines()[1]
+const galvanised = example_pumps.lines()[2]
+const stainless = example_pumps.lines()[3]
+const direct_action = example_pumps.lines()[4]
+
+// A pump table with the example's headings, and these rows.
+fn pump_table(rows: [Str]) -> Text { "{example_pumps.lines()[0]}\n{rows.join("\n")}\n" }
+
+// Two of the example's lever pumps, and one that is too slow for its village.
 fn levers_and_slow() -> Text {
-  example_pumps.lines()[..3].join("\n") + "\nSlow,8,3,0.4,60,45,40,0.1,4,90,200,,\n"
+  pump_table([pvc, galvanised, "Slow,8,3,0.4,60,45,40,0.1,4,90,200,,"])
 }
 
 // Checks the whole report on a survey that gives no forecast, with `levers_and_slow` for its pumps.
@@ -155,7 +153,8 @@ test "a hole that was emptied by a much faster pump gets a retest" with scenario
 
 // At 10 of the 16 L/min, the drawdown of 32 m would be 20 m.
 test "water that would be exactly at the inflow only rules out the faster pumps" with scenarios {
-  survey = emptied_at([15, 16], drop: 3)
+  var survey = emptied_at([15, 16])
+  survey.dry_season.drop_m = 3
   expect_reasons(survey, "unsuitable", [too_short, went_below])
 
   gentle = example_pumps.replace("PVC pipe,16,", "PVC pipe,10,")
@@ -163,11 +162,14 @@ test "water that would be exactly at the inflow only rules out the faster pumps"
 }
 
 test "water that would be a millimetre below the inflow is unsuitable" with scenarios {
-  expect_reasons(emptied_at([15, 16], drop: 3.001), "unsuitable", [too_short, runs_dry])
+  var survey = emptied_at([15, 16])
+  survey.dry_season.drop_m = 3.001
+  expect_reasons(survey, "unsuitable", [too_short, runs_dry])
 }
 
 test "a slow test's drawdown isn't scaled up" with scenarios {
-  survey = pumped_slowly([22.24, 22.84, 23.44, 24.05, 24.59, 25.19, 25.8, 26.4, 26.75, 27])
+  levels: List<Depth> = [22.24, 22.84, 23.44, 24.05, 24.59, 25.19, 25.8, 26.4, 26.75, 27]
+  survey = pumped([5], levels, recovered_to: 12.5)
   expect run(survey, levers_and_slow()) == report("""
     Verdict: unsuitable
 
@@ -185,7 +187,11 @@ test "a slow test's drawdown isn't scaled up" with scenarios {
 }
 
 test "the season alone can dry a hole that has no readings" with scenarios {
-  expect_reasons(survey_with([20.5, 20, 21], [], [], drop: 24), "unsuitable", [
+  var survey = example()
+  survey.test.pumping = []
+  survey.test.recovery = []
+  survey.dry_season.drop_m = 24
+  expect_reasons(survey, "unsuitable", [
     too_short,
     "the test has fewer than 10 pumping readings",
     "the test has no reading from half to four fifths of the way through",
@@ -242,14 +248,10 @@ test "a test may take the water down to the main inflow" with scenarios {
 const above_rest = "a water level is more than 0.5 m above the rest level; "
   + "check the rest level, and give levels and not drawdowns"
 
-fn example_with_recovery(recovery: [(Minutes, Depth)]) -> Survey {
-  var survey = json.decode<Survey>(example_survey)
-  survey.test.recovery = readings(recovery)
-  survey
-}
-
 test "a poor recovery can't pass by being entered as drawdowns" with scenarios {
-  levels = json.encode(example_with_recovery([(10, 16.9), (60, 16.5), (240, 16)]))
+  var survey = example()
+  survey.test.recovery = readings([(10, 16.9), (60, 16.5), (240, 16)])
+  levels = json.encode(survey)
   expect run_text(levels).stdout.starts_with("Verdict: unsuitable\n")
 
   drawdowns = levels.replace("16.900", "4.9").replace("16.500", "4.5").replace("16.000", "4")
@@ -261,7 +263,9 @@ test "a pumping reading that is too far above the rest level is refused" with sc
 }
 
 test "a reading at minute 0 doesn't show that the water came back" with scenarios {
-  expect run(example_with_recovery([(0, 12)])) == report("""
+  var survey = example()
+  survey.test.recovery = readings([(0, 12)])
+  expect run(survey) == report("""
     Verdict: retest
 
     The village needs 6000 L a day, or 10 L/min.
@@ -279,10 +283,9 @@ test "a reading at minute 0 doesn't show that the water came back" with scenario
 }
 
 test "no crew is sent back for a pump that can't reach the water" with scenarios {
-  var survey = json.decode<Survey>(example_survey)
+  var survey = example()
   survey.test.rates_l_min = [17]
-  rows = example_pumps.lines()
-  expect run(survey, "{rows[0]}\n{rows[4]}\n") == report("""
+  expect run(survey, pump_table([direct_action])) == report("""
     Verdict: unsuitable
 
     The village needs 6000 L a day, or 10 L/min.
@@ -392,14 +395,8 @@ fn expect_capacity(survey: Survey, exit_code: u8, added: Str, pumps: Str = examp
     == CommandResult { ..usual, stdout: "{usual.stdout}\n{added}" }
 }
 
-fn example_with_people(people: village.People) -> Survey {
-  var survey = json.decode<Survey>(example_survey)
-  survey.village.people = people
-  survey
-}
-
 test "after an approval, the capacity shows how far the village may grow" with scenarios {
-  expect_capacity(example_with_people(250), 0, """
+  expect_capacity(example(), 0, """
     Capacity: 413 people
     The borehole alone would allow 522 people (with 523: the test pumped 20 L/min, less than the village needs).
 
@@ -413,7 +410,9 @@ test "after an approval, the capacity shows how far the village may grow" with s
 }
 
 test "a village that is too large is told how many could be served, and how" with scenarios {
-  expect_capacity(example_with_people(450), 1, """
+  var survey = example()
+  survey.village.people = 450
+  expect_capacity(survey, 1, """
     Capacity: 413 people
     The borehole alone would allow 522 people (with 523: the test pumped 20 L/min, less than the village needs).
     The whole village could be served by pumping 10.9 hours a day.
@@ -428,10 +427,9 @@ test "a village that is too large is told how many could be served, and how" wit
 }
 
 test "longer hours don't help where the pumps draw the water too low" with scenarios {
-  var survey = json.decode<Survey>(example_survey)
+  var survey = example()
   survey.dry_season.drop_m = 19.5
-  rows = example_pumps.lines()
-  pumps = "{rows[0]}\n{rows[1].replace(",250,", ",300,")}\n{rows[3]}\n"
+  pumps = pump_table([pvc.replace(",250,", ",300,"), stainless])
   expect_capacity(
     survey,
     1,
@@ -450,7 +448,8 @@ test "longer hours don't help where the pumps draw the water too low" with scena
 }
 
 test "a test that is too slow for the village still counts for fewer people" with scenarios {
-  var survey = example_with_people(400)
+  var survey = example()
+  survey.village.people = 400
   survey.test.rates_l_min = [13]
   expect run(survey) == report("""
     Verdict: retest
@@ -483,7 +482,7 @@ test "a test that is too slow for the village still counts for fewer people" wit
 }
 
 test "a missing water result leaves the capacity unknown" with scenarios {
-  var survey = json.decode<Survey>(example_survey)
+  var survey = example()
   survey.water.results.retain(each => each.test != "arsenic_mg_l")
   expect_capacity(
     survey,
@@ -493,7 +492,7 @@ test "a missing water result leaves the capacity unknown" with scenarios {
 }
 
 test "unsafe water serves nobody" with scenarios {
-  var survey = json.decode<Survey>(example_survey)
+  var survey = example()
   survey.water.results[2].value = 3
   expect_capacity(
     survey,
@@ -503,9 +502,8 @@ test "unsafe water serves nobody" with scenarios {
 }
 
 test "the borehole's own capacity shows that a better pump would help" with scenarios {
-  rows = example_pumps.lines()
   expect_capacity(
-    example_with_people(250),
+    example(),
     1,
     """
       Capacity: nobody
@@ -516,15 +514,15 @@ test "the borehole's own capacity shows that a better pump would help" with scen
       - Direct action: nobody (with 1: needs its intake at 24.4 m, and reaches 15 m)
 
       """,
-    pumps: "{rows[0]}\n{rows[4]}\n",
+    pumps: pump_table([direct_action]),
   )
 }
 
 test "other litres stay as they are, and may leave water for one person" with scenarios {
-  var survey = example_with_people(10)
+  var survey = example()
+  survey.village.people = 10
   survey.village.other_litres = 9570
-  rows = example_pumps.lines()
-  pumps = "{rows[0]}\n{rows[3]}\n{rows[1]}\nAnother lever,16,3,0.7,90,45,50,0.6,4,80,250,,\n"
+  pumps = pump_table([stainless, pvc, "Another lever,16,3,0.7,90,45,50,0.6,4,80,250,,"])
   expect_capacity(
     survey,
     1,
@@ -554,19 +552,13 @@ test "--help explains --capacity" with scenarios {
   expect help.lines().any(line => line.contains("--capacity") and line.contains("how many people"))
 }
 
-fn example_with_spares(spare_pipes: SparePipes) -> Survey {
-  var survey = json.decode<Survey>(example_survey)
-  survey.clearances.spare_pipes = spare_pipes
-  survey
-}
-
 // The example's text, with this written as the value of `spare_pipes`.
 fn example_asking_for(value: Str) -> Text {
   example_survey.replace(`"above_bottom_m": 3`, `"above_bottom_m": 3, "spare_pipes": ` + value)
 }
 
 // The report on the example, of which spare pipes only change these two lines.
-fn example_report(pvc: Str, stainless: Str) -> CommandResult {
+fn example_report(pvc_line: Str, stainless_line: Str) -> CommandResult {
   report("""
     Verdict: approve
 
@@ -574,8 +566,8 @@ fn example_report(pvc: Str, stainless: Str) -> CommandResult {
     At that rate, the water is predicted to fall to 19.202 m.
 
     Acceptable pumps:
-    - Lever with PVC pipe: {pvc}
-    - Deep lever with stainless pipe: {stainless}
+    - Lever with PVC pipe: {pvc_line}
+    - Deep lever with stainless pipe: {stainless_line}
 
     Pumps not accepted:
     - Lever with galvanised pipe: would corrode at pH 6.2; it needs at least 6.5
@@ -617,7 +609,8 @@ test "a pump with no room for a spare pipe is still accepted, and says so" with 
 }
 
 test "a pump that needs one pipe may have more spare ones" with scenarios {
-  var survey = example_with_spares(3)
+  var survey = example()
+  survey.clearances.spare_pipes = 3
   survey.clearances.below_water_m = 0.5
   survey.dry_season.drop_m = 0.5
   levels: List<Depth> = [1.526, 1.586, 1.646, 1.706, 1.76, 1.82, 1.88, 1.94, 1.976, 2]
@@ -641,18 +634,18 @@ test "a pump that needs one pipe may have more spare ones" with scenarios {
 }
 
 test "a deep borehole takes all 10 spare pipes" with scenarios {
-  var survey = example_with_spares(10)
-  survey.borehole = borehole.Borehole {
+  var survey = example()
+  survey.clearances.spare_pipes = 10
+  survey.borehole = Borehole {
     casing: [
-      borehole.Section { from_m: 0, to_m: 63, lining: :plain, inner_diameter_mm: 103 },
-      borehole.Section { from_m: 63, to_m: 72, lining: :screen, inner_diameter_mm: 103 },
-      borehole.Section { from_m: 72, to_m: 78, lining: :plain, inner_diameter_mm: 103 },
+      Section { from_m: 0, to_m: 63, lining: :plain, inner_diameter_mm: 103 },
+      Section { from_m: 63, to_m: 72, lining: :screen, inner_diameter_mm: 103 },
+      Section { from_m: 72, to_m: 78, lining: :plain, inner_diameter_mm: 103 },
     ],
     main_inflow_m: 65,
   }
 
-  rows = example_pumps.lines()
-  expect run(survey, "{rows[0]}\n{rows[3]}\n{rows[4]}\n") == report("""
+  expect run(survey, pump_table([stainless, direct_action])) == report("""
     Verdict: approve
 
     The village needs 6000 L a day, or 10 L/min.
@@ -667,7 +660,8 @@ test "a deep borehole takes all 10 spare pipes" with scenarios {
 }
 
 test "spare pipes change nothing in a retest" with scenarios {
-  var survey = example_with_spares(2)
+  var survey = example()
+  survey.clearances.spare_pipes = 2
   survey.water.results.retain(each => each.test != "arsenic_mg_l")
   expect run(survey) == report("""
     Verdict: retest
@@ -685,7 +679,8 @@ test "spare pipes change nothing in a retest" with scenarios {
 }
 
 test "the installations under --capacity get their spare pipes" with scenarios {
-  var survey = example_with_spares(2)
+  var survey = example()
+  survey.clearances.spare_pipes = 2
   survey.village.people = 450
   expect run(survey) == report("""
     Verdict: unsuitable
@@ -716,11 +711,12 @@ test "the installations under --capacity get their spare pipes" with scenarios {
 }
 
 test "a line says how many spare pipes were asked for if it has fewer" with scenarios {
-  var survey = example_with_spares(2)
+  var survey = example()
+  survey.clearances.spare_pipes = 2
   survey.borehole.casing = [
-    borehole.Section { from_m: 0, to_m: 27, lining: :plain, inner_diameter_mm: 103 },
-    borehole.Section { from_m: 27, to_m: 42, lining: :screen, inner_diameter_mm: 103 },
-    borehole.Section { from_m: 42, to_m: 43, lining: :plain, inner_diameter_mm: 103 },
+    Section { from_m: 0, to_m: 27, lining: :plain, inner_diameter_mm: 103 },
+    Section { from_m: 27, to_m: 42, lining: :screen, inner_diameter_mm: 103 },
+    Section { from_m: 42, to_m: 43, lining: :plain, inner_diameter_mm: 103 },
   ]
 
   survey.test.pumping[3].level_m = 16.9
@@ -767,15 +763,15 @@ test "any other value for spare_pipes is refused by name" with scenarios {
     == refused("s: \"clearances.spare_pipes\": {slip.message}")
 }
 
-// The example survey, with these in place of its pumping readings after minute 120.
-fn example_ending_with(late: [(Minutes, Depth)]) -> Survey {
-  var survey = json.decode<Survey>(example_survey)
+// The example, with these in place of its pumping readings after minute 120.
+fn ending_with(late: [(Minutes, Depth)]) -> Survey {
+  var survey = example()
   survey.test.pumping = survey.test.pumping.filter(each => each.minute <= 120) + readings(late)
   survey
 }
 
 test "a plunge in the last fifth of the test sets the trend" with scenarios {
-  survey = example_ending_with([(200, 16.92), (210, 17.7), (220, 18.5), (230, 19.3), (240, 20)])
+  survey = ending_with([(200, 16.92), (210, 17.7), (220, 18.5), (230, 19.3), (240, 20)])
   expect run(survey) == report("""
     Verdict: unsuitable
 
@@ -795,7 +791,7 @@ test "a plunge in the last fifth of the test sets the trend" with scenarios {
 }
 
 test "a dip in the last minutes is spread over the last tenth of the test" with scenarios {
-  expect run(example_ending_with([(180, 16.88), (230, 16.98), (240, 17.3)])) == report("""
+  expect run(ending_with([(180, 16.88), (230, 16.98), (240, 17.3)])) == report("""
     Verdict: approve
 
     The village needs 6000 L a day, or 10 L/min.
@@ -812,7 +808,7 @@ test "a dip in the last minutes is spread over the last tenth of the test" with 
 }
 
 test "a slightly shallower last reading doesn't hide a plunge" with scenarios {
-  survey = example_ending_with([(180, 18.5), (210, 20), (240, 22), (245, 21)])
+  survey = ending_with([(180, 18.5), (210, 20), (240, 22), (245, 21)])
   expect run(survey) == report("""
     Verdict: unsuitable
 
@@ -836,7 +832,7 @@ fn rose_at(minute: Int) -> Text {
 }
 
 test "a test pump that falters at the end gets a retest" with scenarios {
-  survey = example_ending_with([(180, 18.5), (210, 20), (240, 22), (245, 19)])
+  survey = ending_with([(180, 18.5), (210, 20), (240, 22), (245, 19)])
   expect run(survey) == report("""
     Verdict: retest
 
@@ -855,7 +851,7 @@ test "a test pump that falters at the end gets a retest" with scenarios {
 }
 
 test "a pause in pumping doesn't condemn a good borehole" with scenarios {
-  expect_reasons(example_ending_with([(180, 13.9), (240, 17)]), "retest", [rose_at(180)])
+  expect_reasons(ending_with([(180, 13.9), (240, 17)]), "retest", [rose_at(180)])
 }
 
 test "a test pump that broke down doesn't pass for a full test" with scenarios {
@@ -864,7 +860,7 @@ test "a test pump that broke down doesn't pass for a full test" with scenarios {
 }
 
 test "a rise is one reason, after the test's other flaws and before its speed" with scenarios {
-  var survey = example_ending_with([(180, 13.9), (200, 17), (230, 14)])
+  var survey = ending_with([(180, 13.9), (200, 17), (230, 14)])
   survey.test.rates_l_min = [5]
   survey.test.recovery = []
   expect_reasons(survey, "retest", [
@@ -876,7 +872,8 @@ test "a rise is one reason, after the test's other flaws and before its speed" w
 }
 
 test "an early surge doesn't hide poor recovery, and still deepens the forecast" with scenarios {
-  var survey = example_with_recovery([(1, 16.5), (60, 15), (240, 13.8)])
+  var survey = example()
+  survey.test.recovery = readings([(1, 16.5), (60, 15), (240, 13.8)])
   survey.test.pumping[0].level_m = 21
   expect run(survey) == report("""
     Verdict: unsuitable
@@ -893,20 +890,17 @@ test "an early surge doesn't hide poor recovery, and still deepens the forecast"
     """)
 }
 
-// The test is fast enough for 304 people.
-fn example_at_12_litres(people: village.People, drop: Depth) -> Survey {
-  var survey = example_with_people(people)
-  survey.test.rates_l_min = [12]
-  survey.dry_season.drop_m = drop
-  survey
-}
-
+// At 12 L/min, the test is fast enough for 304 people.
 test "a borehole that runs dry for 300 people does so for 310" with scenarios {
+  var survey = example()
+  survey.test.rates_l_min = [12]
+  survey.dry_season.drop_m = 17.5
+  survey.village.people = 300
   pumps = example_pumps.replace("4,80,250", "4,80,400")
-  expect run(example_at_12_litres(300, drop: 17.5), pumps).stdout
-    .starts_with("Verdict: unsuitable\n")
+  expect run(survey, pumps).stdout.starts_with("Verdict: unsuitable\n")
 
-  expect run(example_at_12_litres(310, drop: 17.5), pumps) == report("""
+  survey.village.people = 310
+  expect run(survey, pumps) == report("""
     Verdict: unsuitable
 
     The village needs 7320 L a day, or 12.2 L/min.
@@ -925,7 +919,11 @@ test "a borehole that runs dry for 300 people does so for 310" with scenarios {
 }
 
 test "after a slow test, pumps are tried at the level that its own rate leads to" with scenarios {
-  expect run(example_at_12_litres(310, drop: 15)) == report("""
+  var survey = example()
+  survey.test.rates_l_min = [12]
+  survey.dry_season.drop_m = 15
+  survey.village.people = 310
+  expect run(survey) == report("""
     Verdict: unsuitable
 
     The village needs 7320 L a day, or 12.2 L/min.
