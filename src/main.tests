@@ -286,6 +286,15 @@ test "a test pump that broke down doesn't pass for a full test" with scenarios {
   expect_reasons(pumped([20.5, 20, 21], levels, recovered_to: 12), "retest", [rose_at(60)])
 }
 
+// The water rises by 1.1 m from minute 8 to minute 15. It stays above the 17 m at the stop, so the
+// forecast doesn't change either.
+test "a deep reading while the rate is being set is no flaw" with scenarios {
+  var survey = example()
+  survey.test.pumping[3].level_m = 16.9
+  args = each("s p", "--capacity s p")
+  expect run(survey, args: args) == run(example(), args: args)
+}
+
 test "a rise is one reason, after the test's other flaws and before its speed" with scenarios {
   var survey = ending_with([(180, 13.9), (200, 17), (230, 14)])
   survey.test.rates_l_min = [5]
@@ -505,6 +514,10 @@ test "a borehole that runs dry for 300 people does so for 310" with scenarios {
     """)
 }
 
+// Scaled up to the village's rate, the drawdown of 15 m would take the water to 46 m, and running
+// dry would be a reason. At the test's own rate it only falls to 33.819 m. That still leaves no
+// pump for a retest: the PVC pump has to hang below the screen and is too heavy there, the
+// galvanised one corrodes, and the third is too slow.
 test "a slow test's drawdown isn't scaled up" with scenarios {
   levels: List<Depth> = [22.24, 22.84, 23.44, 24.05, 24.59, 25.19, 25.8, 26.4, 26.75, 27]
   survey = pumped([5], levels, recovered_to: 12.5)
@@ -599,7 +612,6 @@ test "a line says how many spare pipes were asked for if it has fewer" with scen
     Section { from_m: 42, to_m: 43, lining: :plain, inner_diameter_mm: 103 },
   ]
 
-  survey.test.pumping[3].level_m = 16.9
   expect run(survey) == report("""
     Verdict: approve
 
