@@ -5,6 +5,7 @@ import ./borehole { Borehole, Section }
 import ./pumping_test { Rates }
 import ./samples { readings }
 import ./units { Depth, Minutes }
+import ./village { Village }
 
 const example_survey: Str = embed "../examples/survey.json"
 const example_pumps: Str = embed "../examples/pumps.csv"
@@ -74,6 +75,9 @@ const pvc = example_pumps.lines()[1]
 const galvanised = example_pumps.lines()[2]
 const stainless = example_pumps.lines()[3]
 const direct_action = example_pumps.lines()[4]
+
+// One of its pipes is too short for the example, and two end in the screen.
+const long_pipes = "Long,16,18,0.7,90,45,50,0.6,4,80,250,,"
 
 // A pump table with the example's headings, and these rows.
 fn pump_table(rows: [Str]) -> Text { "{example_pumps.lines()[0]}\n{rows.join("\n")}\n" }
@@ -257,6 +261,26 @@ test "a slightly shallower last reading doesn't hide a plunge" with scenarios {
 }
 
 // ---- Flaws in the test ----
+
+test "an unsteady rate gets a retest, and a missing corrosion result is named too" with scenarios {
+  var survey = example()
+  survey.test.rates_l_min = [20, 17.99]
+  survey.water.results.retain(each => each.test != "chloride_mg_l")
+  pumps = pump_table([pvc, stainless])
+  expect run(survey, pumps) == report("""
+    Verdict: retest
+
+    The village needs 6000 L a day, or 10 L/min.
+
+    Reasons:
+    - the test's rate varied by more than 10%
+
+    Pumps not accepted:
+    - Lever with PVC pipe: can't be judged until the pumping test is repeated
+    - Deep lever with stainless pipe: can't be judged until the pumping test is repeated
+    - Deep lever with stainless pipe: needs a result for chloride_mg_l, to judge corrosion
+    """)
+}
 
 test "a test pump that falters at the end gets a retest" with scenarios {
   survey = ending_with([(180, 18.5), (210, 20), (240, 22), (245, 19)])
@@ -559,6 +583,25 @@ test "after a slow test, pumps are tried at the level that its own rate leads to
     """)
 }
 
+test "after a slow test, a pump with no room quotes the level at the test's own rate"
+    with scenarios {
+  var survey = example()
+  survey.test.rates_l_min = [9]
+  pumps = pump_table([pvc, long_pipes])
+  expect run(survey, pumps) == report("""
+    Verdict: retest
+
+    The village needs 6000 L a day, or 10 L/min.
+
+    Reasons:
+    - the test pumped 9 L/min, less than the village needs
+
+    Pumps not accepted:
+    - Lever with PVC pipe: can't be judged until the pumping test is repeated
+    - Long: no whole number of pipes fits below water at 22.404 m, clear of the screens and the bottom
+    """)
+}
+
 // ---- Pumps that are turned down ----
 
 test "no crew is sent back for a pump that can't reach the water" with scenarios {
@@ -572,6 +615,33 @@ test "no crew is sent back for a pump that can't reach the water" with scenarios
 
     Pumps not accepted:
     - Direct action: needs its intake at 24.4 m, and reaches 15 m
+    """)
+}
+
+// The first two names differ only by a space inside "Mk 2", which makes them two pumps.
+test "salt, width and long pipes each rule a pump out, and one pipe may be enough" with scenarios {
+  var survey = example()
+  survey.water.results[5].value = 501
+  pumps = pump_table([
+    "India Mk 2,16,23,0.7,90,45,50,0.6,4,80,250,,",
+    "India Mk2,12,3,0.4,85,80,50,0.9,8,80,250,5,500",
+    "Wide,16,2.85,0.7,103,45,50,0.6,4,80,250,,",
+    long_pipes,
+  ])
+
+  expect run(survey, pumps) == report("""
+    Verdict: approve
+
+    The village needs 6000 L a day, or 10 L/min.
+    At that rate, the water is predicted to fall to 19.202 m.
+
+    Acceptable pumps:
+    - India Mk 2: 1 pipe of 23 m, intake at 23.7 m, lowest water 20.668 m, effort 167 N
+
+    Pumps not accepted:
+    - India Mk2: would corrode in 501 mg/L of chloride; its limit is 500
+    - Wide: is too wide to go down to 23.5 m
+    - Long: no whole number of pipes fits below water at 20.668 m, clear of the screens and the bottom
     """)
 }
 
@@ -782,6 +852,34 @@ test "a village that is too large is told how many could be served, and how" wit
     """)
 }
 
+test "a whole village may be served by pumping 1 hour" with scenarios {
+  var survey = example()
+  survey.village = Village { people: 40, litres_per_person: 24, pumping_hours: 0.5 }
+  pumps = pump_table([pvc])
+  expect run(survey, pumps) == report("""
+    Verdict: unsuitable
+
+    The village needs 960 L a day, or 32 L/min.
+
+    Reasons:
+    - the test pumped 20 L/min, less than the village needs
+
+    Pumps not accepted:
+    - Lever with PVC pipe: gives 16 L/min, less than the village needs
+    """)
+
+  added = """
+    Capacity: 20 people
+    The borehole alone would allow 25 people (with 26: the test pumped 20 L/min, less than the village needs).
+    The whole village could be served by pumping 1 hour a day.
+
+    Capacity of each pump:
+    - Lever with PVC pipe: 20 people, 8 pipes of 2.85 m, intake at 23.5 m, lowest water 20.043 m, effort 163 N (with 21: gives 16 L/min, less than the village needs)
+
+    """
+  expect_capacity(survey, 1, added, pumps)
+}
+
 test "longer hours don't help where the pumps draw the water too low" with scenarios {
   var survey = example()
   survey.dry_season.drop_m = 19.5
@@ -854,6 +952,36 @@ test "the borehole's own capacity shows that a better pump would help" with scen
   )
 }
 
+test "the borehole's brackets give the first of two reasons" with scenarios {
+  var survey = example()
+  survey.dry_season.drop_m = 17
+  survey.village.people = 1
+  survey.village.litres_per_person = 7000
+  pumps = pump_table([pvc.replace(",250,", ",400,")])
+  expect run(survey, pumps) == report("""
+    Verdict: approve
+
+    The village needs 7500 L a day, or 12.5 L/min.
+    At that rate, the water is predicted to fall to 33.003 m.
+
+    Acceptable pumps:
+    - Lever with PVC pipe: 15 pipes of 2.85 m, intake at 43.45 m, lowest water 33.868 m, effort 283 N
+    """)
+
+  added = """
+    Capacity: 1 person
+    The borehole alone would allow 1 person (with 2: the test pumped 20 L/min, less than the village needs).
+
+    Capacity of each pump:
+    - Lever with PVC pipe: 1 person, 15 pipes of 2.85 m, intake at 43.45 m, lowest water 33.868 m, effort 283 N (with 2: gives 16 L/min, less than the village needs)
+
+    """
+  expect_capacity(survey, 0, added, pumps)
+
+  survey.village.people = 2
+  expect run(survey, pumps).stdout.contains("less than the village needs\n- {runs_dry}\n")
+}
+
 test "other litres stay as they are, and may leave water for one person" with scenarios {
   var survey = example()
   survey.village.people = 10
@@ -877,6 +1005,34 @@ test "other litres stay as they are, and may leave water for one person" with sc
   )
 }
 
+test "a count stops at a million people, and then has no brackets" with scenarios {
+  var survey = example()
+  survey.test.rates_l_min = [200]
+  survey.village = Village { people: 250, litres_per_person: 0.1, pumping_hours: 10 }
+  pumps = pump_table([pvc, "Fast,200,3,0.4,85,80,50,0.9,8,80,250,,"])
+  expect run(survey, pumps) == report("""
+    Verdict: approve
+
+    The village needs 25 L a day, or 0.05 L/min.
+    At that rate, the water is predicted to fall to 16.002 m.
+
+    Acceptable pumps:
+    - Lever with PVC pipe: 7 pipes of 2.85 m, intake at 20.65 m, lowest water 16.401 m, effort 136 N
+    - Fast: 8 pipes of 3 m, intake at 24.4 m, lowest water 21.001 m, effort 97 N
+    """)
+
+  added = """
+    Capacity: 1000000 people
+    The borehole alone would allow 1000000 people.
+
+    Capacity of each pump:
+    - Fast: 1000000 people, 8 pipes of 3 m, intake at 24.4 m, lowest water 22.164 m, effort 100 N
+    - Lever with PVC pipe: 96000 people, 7 pipes of 2.85 m, intake at 20.65 m, lowest water 16.513 m, effort 137 N (with 96001: gives 16 L/min, less than the village needs)
+
+    """
+  expect_capacity(survey, 0, added, pumps)
+}
+
 test "a missing water result leaves the capacity unknown" with scenarios {
   var survey = example()
   survey.water.results.retain(each => each.test != "arsenic_mg_l")
@@ -895,6 +1051,30 @@ test "unsafe water serves nobody" with scenarios {
     1,
     "Capacity: nobody (with 1: fluoride_mg_l is 3, and should be at most 1.5)\n",
   )
+}
+
+test "the capacity names the first reason, though it is curable and the next isn't" with scenarios {
+  var survey = example()
+  survey.test.rates_l_min = [20]
+  survey.water.results[0].value = 5
+  survey.water.results[1].value = 0.5
+  pumps = pump_table([pvc])
+  expect run(survey, pumps) == report("""
+    Verdict: unsuitable
+
+    The village needs 6000 L a day, or 10 L/min.
+    At that rate, the water is predicted to fall to 19.202 m.
+
+    Reasons:
+    - e_coli_per_100_ml is 5, and should be at most 0; treat the borehole and sample it again
+    - arsenic_mg_l is 0.5, and should be at most 0.01
+    """)
+
+  added = """
+    Capacity: nobody (with 1: e_coli_per_100_ml is 5, and should be at most 0; treat the borehole and sample it again)
+
+    """
+  expect_capacity(survey, 1, added, pumps)
 }
 
 // ---- Reading the survey ----
@@ -969,6 +1149,17 @@ test "a mistake in the pump table is refused" with scenarios {
   slip = each(TableSlip.all)
   expect run_text(example_survey, example_pumps.replace(slip.from, slip.to))
     == refused("p: {slip.message}")
+}
+
+test "two names that differ only in case, or in the spaces between words, are refused"
+    with scenarios {
+  pumps = pump_table([
+    "India Mk 2,16,2.85,0.7,90,45,50,0.6,4,80,250,,",
+    "india  MK 2,12,3,0.4,85,80,50,0.9,8,80,250,5,500",
+  ])
+
+  expect run(example(), pumps)
+    == refused("p: needs at least one pump, and a different name for each")
 }
 
 test "extra columns, and spaces around a cell, change nothing" with scenarios {
