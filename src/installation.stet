@@ -73,6 +73,16 @@ pub spec fn has_room(
     }
 }
 
+// Where a number of pipes leaves the cylinder. More pipes may take it past a screen, but can't help
+// once it is too near the bottom.
+type Position = clear | beside_screen | too_deep
+
+fn position(pump: Pump, pipes: Int, hole: Borehole, gaps: Clearances) -> Position {
+  intake = pump.intake_depth(pipes)
+  if intake + gaps.above_bottom_m > hole.depth() { return :too_deep }
+  if hole.has_screen_between(pump.pipe_m * pipes, intake) { :beside_screen } else { :clear }
+}
+
 fn fewest_pipes(pump: Pump, level: Depth, hole: Borehole, gaps: Clearances) -> Int? {
   claim if result is some(pipes) { has_room(pump, pipes, level, hole, gaps) }
   claim every other: Int {
@@ -81,12 +91,13 @@ fn fewest_pipes(pump: Pump, level: Depth, hole: Borehole, gaps: Clearances) -> I
 
   pipe_needed = level + gaps.below_water_m - pump.cylinder_m
   var pipes = max(1, pipe_needed.units.ceil_div(pump.pipe_m.units))
-  while pump.intake_depth(pipes) + gaps.above_bottom_m <= hole.depth() {
-    if not hole.has_screen_between(pump.pipe_m * pipes, pump.intake_depth(pipes)) { return pipes }
-    pipes += 1
+  loop {
+    match position(pump, pipes, hole, gaps) {
+      :clear => return pipes
+      :beside_screen => pipes += 1
+      :too_deep => return none
+    }
   }
-
-  none
 }
 
 // With this many pipes, the pump has room, goes down the casing, and is within its reach and
@@ -139,8 +150,18 @@ pub proof fn has_one_true_effort(one: Installation, other: Installation) {
   claim one.effort_n == other.effort_n
 }
 
-// Hangs the pump where its cylinder has room, unless something else is in the way.
-fn hang(pump: Pump, pipes: Int, level: Depth, hole: Borehole) -> Installation {
+// Hangs the pump on these pipes, of which some are spare, unless its reach, width or effort is in
+// the way. Each caller has to prove that the cylinder has room there.
+fn hang(
+  pump: Pump,
+  pipes: Int,
+  spare_pipes: SparePipes,
+  level: Depth,
+  hole: Borehole,
+  gaps: Clearances,
+) -> Installation {
+  proved require has_room(pump, pipes, level, hole, gaps)
+
   intake: Depth = pump.intake_depth(pipes)
   if intake > pump.max_depth_m { fail Obstacle.out_of_reach(intake, pump.max_depth_m) }
   if not hole.lets_through(pump.width_mm, intake) { fail Obstacle.too_wide(intake) }
@@ -150,7 +171,7 @@ fn hang(pump: Pump, pipes: Int, level: Depth, hole: Borehole) -> Installation {
   Installation {
     pump,
     pipes,
-    spare_pipes: 0,
+    spare_pipes,
     intake_m: intake,
     lowest_level_m: level,
     effort_n: effort,
@@ -174,17 +195,13 @@ pub fn plan(pump: Pump, level: Depth, hole: Borehole, gaps: Clearances) -> Insta
   }
 
   fewest = fewest_pipes(pump, level, hole, gaps) else fail Obstacle.no_room(level)
-  shallowest = hang(pump, fewest, level, hole)
+  shallowest = hang(pump, fewest, spare_pipes: 0, level, hole, gaps)
 
   // The most are tried first, as they may pass a screen that fewer would end beside.
   for spare_pipes in reverse 1..gaps.spare_pipes + 1 {
     pipes = fewest + spare_pipes
-    intake = pump.intake_depth(pipes)
-    if intake + gaps.above_bottom_m > hole.depth() { continue }
-    if hole.has_screen_between(pump.pipe_m * pipes, intake) { continue }
-
-    deeper = hang(pump, pipes, level, hole) catch _ { continue }
-    return Installation { ..deeper, spare_pipes }
+    if position(pump, pipes, hole, gaps) != :clear { continue }
+    return hang(pump, pipes, spare_pipes, level, hole, gaps) catch _ { continue }
   }
 
   shallowest
