@@ -5,10 +5,13 @@
 // takes the one that gives the deeper level.
 import json { Json }
 import ./pumping_test { PumpingTest, Reading }
-import ./units { Depth, Hundredths, Metres, Minutes }
+import ./units { Depth, Hundredths, Metres, Minutes, Rate }
 import ./village { Hours, Village }
 
 const minutes_a_day = 1440.0
+
+// The cycles, or tenfolds of time, from nine tenths of the way through any test to its end.
+const cycles_in_last_tenth = (10.0 / 9.0).log10()
 
 // The ranges of the readings allow a slope of under 5e11 m, and under 9 cycles. No real borehole
 // comes near this, which only shows that the sums can't overflow.
@@ -25,16 +28,15 @@ pub data DrySeason {
 pub DrySeason is Json
 
 // How many times the minutes grow tenfold from one time to another. Floats would divide by zero
-// without a word, so the times have to be apart, and after minute 0.
+// without a word, so each caller has to prove that the times are apart, and after minute 0.
 fn cycles_between(earlier: Minutes, later: Hundredths) -> F64 {
-  require 0 < earlier < later
   proved require 0 < earlier < later
 
   (F64(later) / F64(earlier)).log10()
 }
 
-// The steepest slope, in metres, that either the late pumping or the recovery shows. A small
-// aquifer that is being emptied may only give itself away by not refilling.
+// The steepest slope, in metres, that either the pumping's second half or the recovery shows. A
+// small aquifer that is being emptied may only give itself away by not refilling.
 fn slope(test: PumpingTest) -> F64 {
   proved require test.duration() > 0
 
@@ -51,9 +53,6 @@ fn pumping_slope(test: PumpingTest) -> F64 {
 
   end = test.pumping.last() else return 0.0
 
-  // A fall is spread over at least the last tenth, or a centimetre near the end would skew it.
-  last_tenth = cycles_between(9, 10)
-
   var steepest = 0.0, deepest_after = end.level_m, largest_fall: Metres = 0
   for reading in reverse test.pumping[..test.pumping.size - 1] {
     if reading.minute * 2 < end.minute { break }
@@ -64,7 +63,9 @@ fn pumping_slope(test: PumpingTest) -> F64 {
     // a logger's readings a logarithm.
     if fall <= largest_fall { continue }
     largest_fall = fall
-    cycles = max(last_tenth, cycles_between(reading.minute, end.minute))
+
+    // A fall is spread over at least the last tenth, or a centimetre near the end would skew it.
+    cycles = max(cycles_in_last_tenth, cycles_between(reading.minute, end.minute))
     steepest = max(steepest, F64(fall) / cycles)
   }
 
@@ -107,6 +108,19 @@ fn further_drawdown(test: PumpingTest, run_minutes: F64, days: Days) -> Metres {
   panic("neither factor is negative, and the ranges of the readings limit both")
 }
 
+// The drawdown on the season's last day, if the test's rate were pumped for this long every day.
+fn season_drawdown(test: PumpingTest, run_minutes: F64, days: Days) -> Metres {
+  proved require test.duration() > 0
+
+  test.drawdown() + further_drawdown(test, run_minutes, days)
+}
+
+// What a drawdown at one rate would be at another that is no faster. Rounding up keeps a level that
+// is less than a millimetre below the inflow below it.
+fn scaled_down(drawdown: Metres, from: Rate, to: Hundredths) -> Metres {
+  drawdown.mul_div(to.units, from.units, :up) else panic("scaling down can't overflow")
+}
+
 // Where the water would stand at the end of the dry season, if nobody pumped.
 pub fn seasonal_rest_level(test: PumpingTest, season: DrySeason) -> Metres {
   test.rest_level_m + season.drop_m
@@ -141,10 +155,8 @@ pub fn lowest_level(
 
   // Floats hold whole hundredths exactly, so a run never comes out longer than the village's hours.
   run_minutes = F64(village.daily_litres().units * 10) / F64(rate.units)
-  at_test_rate = test.drawdown() + further_drawdown(test, run_minutes, season.days)
-  drawdown = at_test_rate.mul_div(rate.units, test.rate().units, :up)
-    else panic("scaling down can't overflow")
-  seasonal_rest_level(test, season) + drawdown
+  drawdown = season_drawdown(test, run_minutes, season.days)
+  seasonal_rest_level(test, season) + scaled_down(drawdown, from: test.rate(), to: rate)
 }
 
 // The lowest level, if the test's own rate were pumped for these hours every day. A village that
@@ -154,20 +166,16 @@ pub fn level_at_test_rate(test: PumpingTest, season: DrySeason, hours: Hours) ->
 
   claim allows_for(result, test, season, test.rate())
 
-  drawdown = test.drawdown() + further_drawdown(test, F64(hours * 60), season.days)
-  seasonal_rest_level(test, season) + drawdown
+  seasonal_rest_level(test, season) + season_drawdown(test, F64(hours * 60), season.days)
 }
 
-// How low the water would get at this rate, on the kindest view of any test, however flawed or
-// slow: the fastest rate caused all of the drawdown, and neither more time nor a faster rate adds
-// to it. So it can rule a borehole out, but is no forecast.
+// The best-case level is how low the water would get at this rate, on the kindest view of any test,
+// however flawed or slow: the fastest rate caused all of the drawdown, and neither more time nor a
+// faster rate adds to it. So it can rule a borehole out, but is no forecast.
 pub fn best_case_level(test: PumpingTest, season: DrySeason, rate: Hundredths) -> Metres {
   require rate > 0
 
   fastest = test.fastest_rate()
-
-  // Rounding up keeps a level that is less than a millimetre below the inflow below it.
-  drawdown = test.drawdown().mul_div(min(rate.units, fastest.units), fastest.units, :up)
-    else panic("scaling down can't overflow")
+  drawdown = scaled_down(test.drawdown(), from: fastest, to: min(rate, fastest))
   seasonal_rest_level(test, season) + drawdown
 }
