@@ -2,6 +2,17 @@
 import json { Json }
 import ./units { Depth, Minutes, Percent, Rate }
 
+// The spec functions below write these figures out again, so that a slip here fails a proof.
+
+// Until this minute the test pump's rate is still being set, so the water may well rise.
+const first_steady_minute: Minutes = 10
+
+// A rise of no more than this is never a flaw, however small the drawdown.
+const max_harmless_rise: Depth = 0.2
+
+// Water this near its rest level has come back, so that a centimetre can't fail a tiny drawdown.
+const near_rest: Depth = 0.05
+
 pub data Reading { minute: Minutes, level_m: Depth }
 
 pub type Readings = List<Reading>
@@ -36,20 +47,16 @@ pub Criteria is Json
 pub type Flaw =
   | too_short
   | too_few_readings
-  | no_late_reading
+  | no_late_reading  // There is none from half to four fifths of the way through.
   | unsteady_rate
   | no_drawdown
   | unclear_recovery
   | water_rose(minute: Minutes)
 
-fn last_minute(readings: [Reading]) -> Minutes {
-  if readings.last() is some(reading) { reading.minute } else { 0 }
-}
-
 pub fn PumpingTest.duration(self) -> Minutes {
   claim result == if @pumping.last() is some(end) { end.minute } else { 0 }
 
-  last_minute(@pumping)
+  @pumping.last()?.minute else 0
 }
 
 // The borehole is only credited with the slowest rate that was measured.
@@ -76,7 +83,7 @@ pub fn PumpingTest.drawdown(self) -> Depth {
 
 // A test needs a reading between half and four fifths of the way through, so that its trend never
 // rests on the last few minutes alone.
-fn PumpingTest.is_late(self, reading: Reading) -> Bool {
+fn PumpingTest.is_half_to_four_fifths(self, reading: Reading) -> Bool {
   reading.minute > 0 and reading.minute * 2 >= @duration() and reading.minute * 5 <= @duration() * 4
 }
 
@@ -86,7 +93,7 @@ fn PumpingTest.has_steady_rate(self, criteria: Criteria) -> Bool {
 }
 
 // The reading is above an earlier one from minute 10 on, both by more than 0.2 m and by more than
-// the share of that one's drawdown that the rate may vary by.
+// the share of that one's drawdown that the rate may vary by. The units are millimetres.
 spec fn shows_a_rise(test: PumpingTest, criteria: Criteria, reading: Reading) -> Bool {
   any earlier in test.pumping {
     rise = earlier.level_m.units - reading.level_m.units
@@ -116,15 +123,21 @@ fn PumpingTest.first_rise(self, criteria: Criteria) -> Minutes? {
   // A reading that is too far above any earlier one is too far above the deepest of them.
   var deepest: Depth = 0
   for at, reading in @pumping {
-    invariant every done in @pumping[..at] { done.minute < 10 or done.level_m <= deepest }
-    invariant deepest == 0
-      or any done in @pumping[..at] { done.minute >= 10 and done.level_m == deepest }
+    invariant every done in @pumping[..at] {
+      done.minute < first_steady_minute or done.level_m <= deepest
+    }
+
+    invariant deepest == 0 or any done in @pumping[..at] {
+      done.minute >= first_steady_minute and done.level_m == deepest
+    }
+
     invariant every done in @pumping[..at] { not shows_a_rise(self, criteria, done) }
 
-    if reading.minute < 10 { continue }  // The rate is still being set.
+    if reading.minute < first_steady_minute { continue }
 
     rise = deepest - reading.level_m
-    if rise > 0.2 and rise * 100 > (deepest - @rest_level_m) * criteria.max_rate_spread_percent {
+    if rise > max_harmless_rise
+        and rise * 100 > (deepest - @rest_level_m) * criteria.max_rate_spread_percent {
       return reading.minute
     }
 
@@ -149,7 +162,7 @@ fn PumpingTest.is_back(self, reading: Reading, criteria: Criteria) -> Bool {
   claim result == has_regained(self, criteria, reading.level_m)
 
   left = reading.level_m - @rest_level_m
-  if left <= 0.05 { return true }
+  if left <= near_rest { return true }
 
   stop = @pumping.last() else return false
   left * 100 <= (stop.level_m - @rest_level_m) * (100 - criteria.min_recovery_percent)
@@ -234,7 +247,7 @@ pub fn PumpingTest.flaws(self, criteria: Criteria) -> List<Flaw> {
   var flaws = List<Flaw>()
   if @duration() < criteria.min_minutes { flaws.push(:too_short) }
   if @pumping.size < criteria.min_readings { flaws.push(:too_few_readings) }
-  if not @pumping.any(reading => @is_late(reading)) { flaws.push(:no_late_reading) }
+  if not @pumping.any(reading => @is_half_to_four_fifths(reading)) { flaws.push(:no_late_reading) }
   if not @has_steady_rate(criteria) { flaws.push(:unsteady_rate) }
   if @drawdown() == 0 { flaws.push(:no_drawdown) }
   if not @has_clear_recovery(criteria) { flaws.push(:unclear_recovery) }
