@@ -1,6 +1,8 @@
 // How many people a borehole can serve. It has no rules of its own: each figure is found by judging
 // the same survey with another village.
-import ./approval { Finding, Objection, approves }
+part proofs/capacity
+
+import ./approval { Finding, Objection }
 import ./installation { Installation }
 import ./pump { Pump, PumpTable }
 import ./pumping_test
@@ -46,237 +48,6 @@ pub data PumpCapacity {
   installation: Installation?,
   // The first objection with one more person. There is none where the count stops.
   next_objection: Objection?,
-}
-
-fn with_people(survey: Survey, people: People) -> Survey {
-  Survey { ..survey, village: Village { ..survey.village, people } }
-}
-
-fn with_hours(survey: Survey, pumping_hours: Hours) -> Survey {
-  Survey { ..survey, village: Village { ..survey.village, pumping_hours } }
-}
-
-// What is being counted for: one pump, or the borehole with whichever pump.
-type Subject = pump(Pump) | borehole
-
-spec fn allows(survey: Survey, subject: Subject, people: People) -> Bool {
-  opaque
-  match subject {
-    :pump(design) => rules.is_approvable(with_people(survey, people), design)
-    :borehole => rules.is_sound(with_people(survey, people))
-  }
-}
-
-fn passes(survey: Survey, subject: Subject, people: People) -> Bool {
-  claim result == allows(survey, subject, people)
-
-  match subject {
-    :pump(design) => installation_for(survey, design, people) is not none
-    :borehole => first_finding(survey, people) is none
-  }
-}
-
-// Finds a count that passes while the next fails. More people never help, except by rounding. The
-// village's own size is tried first, so that even then the count agrees with its report.
-fn most_people(survey: Survey, subject: Subject) -> Count {
-  claim result == 0 or allows(survey, subject, result)
-  claim result == max_people or not allows(survey, subject, result + 1)
-  claim (result >= survey.village.people) == allows(survey, subject, survey.village.people)
-
-  size = survey.village.people
-  var passing = 0, failing = max_people + 1
-  if passes(survey, subject, size) { passing = size } else { failing = size }
-  while passing + 1 < failing {
-    invariant 0 <= passing < failing <= max_people + 1
-    invariant passing == 0 or allows(survey, subject, passing)
-    invariant failing > max_people or not allows(survey, subject, failing)
-    invariant if allows(survey, subject, size) { passing >= size } else { failing <= size }
-
-    middle = (passing + failing) / 2
-    if passes(survey, subject, middle) { passing = middle } else { failing = middle }
-  }
-
-  passing
-}
-
-// No pump's approval depends on the rest of the table, so each is tried alone.
-fn installation_for(survey: Survey, design: Pump, people: People) -> Installation? {
-  claim (result is not none) == rules.is_approvable(with_people(survey, people), design)
-  claim if result is some(planned) {
-    planned.pump == design and rules.is_as_approved(with_people(survey, people), planned)
-  }
-
-  :approve(approved) =
-    approval.assess(with_people(survey, people), [design]).verdict else return none
-  approved[0]
-}
-
-fn objection_for(survey: Survey, design: Pump, people: People) -> Objection? {
-  rejection = try approval.assess(with_people(survey, people), [design]).rejections.first()
-  rejection.objections[0]
-}
-
-spec fn is_pump_limit(survey: Survey, found: PumpCapacity) -> Bool {
-  opaque
-  serves_them = match found.installation {
-    none => found.people == 0
-    some(planned) => found.people > 0
-      and planned.pump == found.pump
-      and rules.is_as_approved(with_people(survey, found.people), planned)
-  }
-
-  serves_them
-    and if found.people < max_people {
-      not rules.is_approvable(with_people(survey, found.people + 1), found.pump)
-    }
-}
-
-proof fn limit_is_confirmed(survey: Survey, pumps: PumpTable, found: PumpCapacity) {
-  require pumps.has(found.pump), is_pump_limit(survey, found)
-
-  claim is_confirmed(survey, pumps, found)
-
-  if found.installation is some(planned) {
-    approval.any_table_lists(with_people(survey, found.people), pumps, planned)
-  }
-
-  if found.people < max_people {
-    approval.any_table_approves(with_people(survey, found.people + 1), pumps, found.pump)
-  }
-}
-
-// With that many people, the usual report approves the pump with the very same installation, and
-// with one more, it doesn't.
-spec fn is_confirmed(survey: Survey, pumps: PumpTable, found: PumpCapacity) -> Bool {
-  opaque
-  serves_them = match found.installation {
-    none => found.people == 0
-    some(planned) => found.people > 0
-      and planned.pump == found.pump
-      and if approval.assess(with_people(survey, found.people), pumps) returns usual {
-        usual.verdict is :approve(approved) and approved.has(planned)
-      }
-  }
-
-  serves_them
-    and if found.people < max_people {
-      if approval.assess(with_people(survey, found.people + 1), pumps) returns usual {
-        not approves(usual, found.pump)
-      }
-    }
-}
-
-fn pump_capacity(survey: Survey, design: Pump) -> PumpCapacity {
-  claim result.pump == design and is_pump_limit(survey, result)
-  claim (result.people >= survey.village.people) == rules.is_approvable(survey, design)
-
-  prove identical(with_people(survey, survey.village.people), survey)
-  people = most_people(survey, :pump(design))
-  PumpCapacity {
-    pump: design,
-    people,
-    installation: if people > 0 { installation_for(survey, design, people) } else { none },
-    next_objection: if people < max_people {
-      objection_for(survey, design, people + 1)
-    } else {
-      none
-    },
-  }
-}
-
-fn rank_pumps(survey: Survey, pumps: PumpTable) -> List<PumpCapacity> {
-  claim result.size == pumps.size
-  claim every design in pumps { result.any(found => found.pump == design) }
-  claim every at in 1..result.size { result[at - 1].people >= result[at].people }
-  claim every found in result { found.people <= result[0].people }
-  claim every found in result {
-    pumps.has(found.pump)
-      and (found.people >= survey.village.people) == rules.is_approvable(survey, found.pump)
-  }
-
-  claim every found in result { is_confirmed(survey, pumps, found) }
-
-  var ranked = List<PumpCapacity>()
-  for at, design in pumps {
-    invariant every done in pumps[..at] { ranked.any(found => found.pump == done) }
-    invariant every found in ranked {
-      pumps.has(found.pump)
-        and (found.people >= survey.village.people) == rules.is_approvable(survey, found.pump)
-    }
-
-    invariant every found in ranked { is_confirmed(survey, pumps, found) }
-
-    found = pump_capacity(survey, design)
-    proof limit_is_confirmed(survey, pumps, found)
-    ranked.push(found)
-  }
-
-  ranked.sort_by(each => -each.people)
-  ranked
-}
-
-fn first_finding(survey: Survey, people: People) -> Finding? {
-  claim (result is none) == rules.is_sound(with_people(survey, people))
-
-  approval.findings_on(with_people(survey, people)).first()
-}
-
-// There is no finding with that many people, and there is one with one more.
-spec fn is_borehole_limit(survey: Survey, people: Count) -> Bool {
-  people > 0
-    and rules.is_sound(with_people(survey, people))
-    and if people < max_people { not rules.is_sound(with_people(survey, people + 1)) }
-}
-
-fn borehole_capacity(survey: Survey) -> BoreholeCapacity {
-  claim if rules.is_sound(with_people(survey, 1)) { is_borehole_limit(survey, result.people) }
-
-  people = most_people(survey, :borehole)
-  BoreholeCapacity {
-    people,
-    next_finding: if people < max_people { first_finding(survey, people + 1) } else { none },
-  }
-}
-
-fn is_approved(survey: Survey, pumps: PumpTable) -> Bool {
-  approval.assess(survey, pumps).verdict is :approve(_)
-}
-
-// The village isn't approved as it stands, nor with any longer hours under this many tenths.
-spec fn none_approved_below(survey: Survey, pumps: PumpTable, tenths: Int) -> Bool {
-  not is_approved(survey, pumps) and every hours: Hours {
-    if survey.village.pumping_hours.units < hours.units < tenths {
-      not is_approved(with_hours(survey, hours), pumps)
-    }
-  }
-}
-
-spec fn are_fewest_hours(survey: Survey, pumps: PumpTable, longer: LongerHours) -> Bool {
-  match longer {
-    :not_needed => is_approved(survey, pumps)
-    :enough(hours) => hours > survey.village.pumping_hours
-      and is_approved(with_hours(survey, hours), pumps)
-      and none_approved_below(survey, pumps, hours.units)
-    :no_help => none_approved_below(survey, pumps, 241)
-  }
-}
-
-// Every tenth is tried in turn, since longer hours can hurt: with a steep trend, a slower and
-// longer run takes the water lower.
-fn longer_hours(survey: Survey, pumps: PumpTable) -> LongerHours {
-  claim are_fewest_hours(survey, pumps, result)
-
-  if is_approved(survey, pumps) { return :not_needed }
-
-  var hours = survey.village.pumping_hours
-  while hours < 24 {
-    invariant none_approved_below(survey, pumps, hours.units + 1)
-
-    hours += 0.1
-    if is_approved(with_hours(survey, hours), pumps) { return :enough(hours) }
-  }
-
-  :no_help
 }
 
 pub fn measure(survey: Survey, pumps: PumpTable) -> Capacity {
@@ -336,4 +107,157 @@ pub fn measure(survey: Survey, pumps: PumpTable) -> Capacity {
       pumps: ranked,
     }),
   }
+}
+
+// ---- The searches ----
+
+// What is being counted for: one pump, or the borehole with whichever pump.
+type Subject = pump(Pump) | borehole
+
+// Finds a count that passes while the next fails. More people never help, except by rounding. The
+// village's own size is tried first, so that even then the count agrees with its report.
+fn most_people(survey: Survey, subject: Subject) -> Count {
+  claim result == 0 or allows(survey, subject, result)
+  claim result == max_people or not allows(survey, subject, result + 1)
+  claim (result >= survey.village.people) == allows(survey, subject, survey.village.people)
+
+  size = survey.village.people
+  var passing = 0, failing = max_people + 1
+  if passes(survey, subject, size) { passing = size } else { failing = size }
+  while passing + 1 < failing {
+    invariant 0 <= passing < failing <= max_people + 1
+    invariant passing == 0 or allows(survey, subject, passing)
+    invariant failing > max_people or not allows(survey, subject, failing)
+    invariant if allows(survey, subject, size) { passing >= size } else { failing <= size }
+
+    middle = (passing + failing) / 2
+    if passes(survey, subject, middle) { passing = middle } else { failing = middle }
+  }
+
+  passing
+}
+
+fn passes(survey: Survey, subject: Subject, people: People) -> Bool {
+  claim result == allows(survey, subject, people)
+
+  match subject {
+    :pump(design) => installation_for(survey, design, people) is not none
+    :borehole => first_finding(survey, people) is none
+  }
+}
+
+// Every tenth is tried in turn, since longer hours can hurt: with a steep trend, a slower and
+// longer run takes the water lower.
+fn longer_hours(survey: Survey, pumps: PumpTable) -> LongerHours {
+  claim are_fewest_hours(survey, pumps, result)
+
+  if is_approved(survey, pumps) { return :not_needed }
+
+  var hours = survey.village.pumping_hours
+  while hours < 24 {
+    invariant none_approved_below(survey, pumps, hours.units + 1)
+
+    hours += 0.1
+    if is_approved(with_hours(survey, hours), pumps) { return :enough(hours) }
+  }
+
+  :no_help
+}
+
+// ---- The counts ----
+
+fn rank_pumps(survey: Survey, pumps: PumpTable) -> List<PumpCapacity> {
+  claim result.size == pumps.size
+  claim every design in pumps { result.any(found => found.pump == design) }
+  claim every at in 1..result.size { result[at - 1].people >= result[at].people }
+  claim every found in result { found.people <= result[0].people }
+  claim every found in result {
+    pumps.has(found.pump)
+      and (found.people >= survey.village.people) == rules.is_approvable(survey, found.pump)
+  }
+
+  claim every found in result { is_confirmed(survey, pumps, found) }
+
+  var ranked = List<PumpCapacity>()
+  for at, design in pumps {
+    invariant every done in pumps[..at] { ranked.any(found => found.pump == done) }
+    invariant every found in ranked {
+      pumps.has(found.pump)
+        and (found.people >= survey.village.people) == rules.is_approvable(survey, found.pump)
+    }
+
+    invariant every found in ranked { is_confirmed(survey, pumps, found) }
+
+    found = pump_capacity(survey, design)
+    proof limit_is_confirmed(survey, pumps, found)
+    ranked.push(found)
+  }
+
+  ranked.sort_by(each => -each.people)
+  ranked
+}
+
+fn pump_capacity(survey: Survey, design: Pump) -> PumpCapacity {
+  claim result.pump == design and is_pump_limit(survey, result)
+  claim (result.people >= survey.village.people) == rules.is_approvable(survey, design)
+
+  prove identical(with_people(survey, survey.village.people), survey)
+  people = most_people(survey, :pump(design))
+  PumpCapacity {
+    pump: design,
+    people,
+    installation: if people > 0 { installation_for(survey, design, people) } else { none },
+    next_objection: if people < max_people {
+      objection_for(survey, design, people + 1)
+    } else {
+      none
+    },
+  }
+}
+
+fn borehole_capacity(survey: Survey) -> BoreholeCapacity {
+  claim if rules.is_sound(with_people(survey, 1)) { is_borehole_limit(survey, result.people) }
+
+  people = most_people(survey, :borehole)
+  BoreholeCapacity {
+    people,
+    next_finding: if people < max_people { first_finding(survey, people + 1) } else { none },
+  }
+}
+
+// ---- Trials of the survey with another village ----
+
+fn with_people(survey: Survey, people: People) -> Survey {
+  Survey { ..survey, village: Village { ..survey.village, people } }
+}
+
+fn with_hours(survey: Survey, pumping_hours: Hours) -> Survey {
+  Survey { ..survey, village: Village { ..survey.village, pumping_hours } }
+}
+
+// No pump's approval depends on the rest of the table, so each is tried alone.
+fn installation_for(survey: Survey, design: Pump, people: People) -> Installation? {
+  claim (result is not none) == rules.is_approvable(with_people(survey, people), design)
+  claim if result is some(planned) {
+    planned.pump == design and rules.is_as_approved(with_people(survey, people), planned)
+  }
+
+  :approve(approved) =
+    approval.assess(with_people(survey, people), [design]).verdict else return none
+  approved[0]
+}
+
+fn objection_for(survey: Survey, design: Pump, people: People) -> Objection? {
+  rejection = try approval.assess(with_people(survey, people), [design]).rejections.first()
+  rejection.objections[0]
+}
+
+fn first_finding(survey: Survey, people: People) -> Finding? {
+  claim (result is none) == rules.is_sound(with_people(survey, people))
+
+  approval.findings_on(with_people(survey, people)).first()
+}
+
+fn is_approved(survey: Survey, pumps: PumpTable) -> Bool {
+  approval.assess(survey, pumps).verdict is :approve(_)
 }
