@@ -2,7 +2,7 @@
 // the same survey with another village.
 part proofs/capacity
 
-import ./approval { Finding, Objection }
+import ./approval { Assessment, Finding, Objection }
 import ./installation { Installation }
 import ./pump { Pump, PumpTable }
 import ./pumping_test
@@ -56,7 +56,7 @@ pub fn measure(survey: Survey, pumps: PumpTable) -> Capacity {
 
   // A pump's capacity is never a guess.
   claim if result.details is :counted(counts) {
-    every found in counts.pumps { is_confirmed(survey, pumps, found) }
+    every found in counts.pumps { is_limit_by_reports(survey, pumps, found) }
   }
 
   // Nobody is counted on an inadequate test, or with a failed or missing required water test.
@@ -117,28 +117,34 @@ type Subject = pump(Pump) | borehole
 // Finds a count that passes while the next fails. More people never help, except by rounding. The
 // village's own size is tried first, so that even then the count agrees with its report.
 fn most_people(survey: Survey, subject: Subject) -> Count {
-  claim result == 0 or allows(survey, subject, result)
-  claim result == max_people or not allows(survey, subject, result + 1)
-  claim (result >= survey.village.people) == allows(survey, subject, survey.village.people)
+  claim result == 0 or is_allowed_by_rules(survey, subject, result)
+  claim result == max_people or not is_allowed_by_rules(survey, subject, result + 1)
+  claim (result >= survey.village.people)
+    == is_allowed_by_rules(survey, subject, survey.village.people)
 
   size = survey.village.people
   var passing = 0, failing = max_people + 1
-  if passes(survey, subject, size) { passing = size } else { failing = size }
+  if passes_trial(survey, subject, size) { passing = size } else { failing = size }
   while passing + 1 < failing {
     invariant 0 <= passing < failing <= max_people + 1
-    invariant passing == 0 or allows(survey, subject, passing)
-    invariant failing > max_people or not allows(survey, subject, failing)
-    invariant if allows(survey, subject, size) { passing >= size } else { failing <= size }
+    invariant passing == 0 or is_allowed_by_rules(survey, subject, passing)
+    invariant failing > max_people or not is_allowed_by_rules(survey, subject, failing)
+    invariant if is_allowed_by_rules(survey, subject, size) {
+      passing >= size
+    } else {
+      failing <= size
+    }
 
     middle = (passing + failing) / 2
-    if passes(survey, subject, middle) { passing = middle } else { failing = middle }
+    if passes_trial(survey, subject, middle) { passing = middle } else { failing = middle }
   }
 
   passing
 }
 
-fn passes(survey: Survey, subject: Subject, people: People) -> Bool {
-  claim result == allows(survey, subject, people)
+// Tries that many people, by running the judging.
+fn passes_trial(survey: Survey, subject: Subject, people: People) -> Bool {
+  claim result == is_allowed_by_rules(survey, subject, people)
 
   match subject {
     :pump(design) => installation_for(survey, design, people) is not none
@@ -155,7 +161,7 @@ fn longer_hours(survey: Survey, pumps: PumpTable) -> LongerHours {
 
   var hours = survey.village.pumping_hours
   while hours < 24 {
-    invariant none_approved_below(survey, pumps, hours.units + 1)
+    invariant none_approved_up_to(survey, pumps, hours)
 
     hours += 0.1
     if is_approved(with_hours(survey, hours), pumps) { return :enough(hours) }
@@ -176,7 +182,7 @@ fn rank_pumps(survey: Survey, pumps: PumpTable) -> List<PumpCapacity> {
       and (found.people >= survey.village.people) == rules.is_approvable(survey, found.pump)
   }
 
-  claim every found in result { is_confirmed(survey, pumps, found) }
+  claim every found in result { is_limit_by_reports(survey, pumps, found) }
 
   var ranked = List<PumpCapacity>()
   for at, design in pumps {
@@ -186,10 +192,10 @@ fn rank_pumps(survey: Survey, pumps: PumpTable) -> List<PumpCapacity> {
         and (found.people >= survey.village.people) == rules.is_approvable(survey, found.pump)
     }
 
-    invariant every found in ranked { is_confirmed(survey, pumps, found) }
+    invariant every found in ranked { is_limit_by_reports(survey, pumps, found) }
 
     found = pump_capacity(survey, design)
-    proof limit_is_confirmed(survey, pumps, found)
+    proof reports_confirm_limit(survey, pumps, found)
     ranked.push(found)
   }
 
@@ -198,7 +204,7 @@ fn rank_pumps(survey: Survey, pumps: PumpTable) -> List<PumpCapacity> {
 }
 
 fn pump_capacity(survey: Survey, design: Pump) -> PumpCapacity {
-  claim result.pump == design and is_pump_limit(survey, result)
+  claim result.pump == design and is_limit_by_rules(survey, result)
   claim (result.people >= survey.village.people) == rules.is_approvable(survey, design)
 
   prove identical(with_people(survey, survey.village.people), survey)
@@ -236,19 +242,22 @@ fn with_hours(survey: Survey, pumping_hours: Hours) -> Survey {
 }
 
 // No pump's approval depends on the rest of the table, so each is tried alone.
+fn assess_alone(survey: Survey, design: Pump, people: People) -> Assessment {
+  approval.assess(with_people(survey, people), [design])
+}
+
 fn installation_for(survey: Survey, design: Pump, people: People) -> Installation? {
   claim (result is not none) == rules.is_approvable(with_people(survey, people), design)
   claim if result is some(planned) {
     planned.pump == design and rules.is_as_approved(with_people(survey, people), planned)
   }
 
-  :approve(approved) =
-    approval.assess(with_people(survey, people), [design]).verdict else return none
+  :approve(approved) = assess_alone(survey, design, people).verdict else return none
   approved[0]
 }
 
 fn objection_for(survey: Survey, design: Pump, people: People) -> Objection? {
-  rejection = try approval.assess(with_people(survey, people), [design]).rejections.first()
+  rejection = try assess_alone(survey, design, people).rejections.first()
   rejection.objections[0]
 }
 

@@ -22,8 +22,8 @@ test "where rounding leaves a gap, the count agrees with the village's own repor
   var passing = List<People>()
   for size in 25_100..25_400 {
     count = most_people(with_people(survey, size), :borehole)
-    expect passes(survey, :borehole, count) and not passes(survey, :borehole, count + 1)
-    expect (count >= size) == passes(survey, :borehole, size)
+    expect passes_trial(survey, :borehole, count) and not passes_trial(survey, :borehole, count + 1)
+    expect (count >= size) == passes_trial(survey, :borehole, size)
     if count >= size { passing.push(size) }
   }
 

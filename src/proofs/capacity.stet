@@ -2,8 +2,13 @@
 part of capacity
 
 import ../approval { approves }
+import ../units { Tenths }
 
-spec fn allows(survey: Survey, subject: Subject, people: People) -> Bool {
+// Three of these are `opaque`, which changes no meaning. The loops only carry them along, so the
+// prover is spared opening up all of the rules, or all of `assess`, at every step.
+
+// The rule that `passes_trial` is proved to follow.
+spec fn is_allowed_by_rules(survey: Survey, subject: Subject, people: People) -> Bool {
   opaque
   match subject {
     :pump(design) => rules.is_approvable(with_people(survey, people), design)
@@ -11,7 +16,9 @@ spec fn allows(survey: Survey, subject: Subject, people: People) -> Bool {
   }
 }
 
-spec fn is_pump_limit(survey: Survey, found: PumpCapacity) -> Bool {
+// With that many people, the rules approve the pump with this installation, and with one more, they
+// don't. This is what the search can show, since it tries the pump without the rest of its table.
+spec fn is_limit_by_rules(survey: Survey, found: PumpCapacity) -> Bool {
   opaque
   serves_them = match found.installation {
     none => found.people == 0
@@ -26,9 +33,9 @@ spec fn is_pump_limit(survey: Survey, found: PumpCapacity) -> Bool {
     }
 }
 
-// With that many people, the usual report approves the pump with the very same installation, and
-// with one more, it doesn't.
-spec fn is_confirmed(survey: Survey, pumps: PumpTable, found: PumpCapacity) -> Bool {
+// With that many people, the usual report on the whole table approves the pump with the very same
+// installation, and with one more, it doesn't. This is what a user is promised.
+spec fn is_limit_by_reports(survey: Survey, pumps: PumpTable, found: PumpCapacity) -> Bool {
   opaque
   serves_them = match found.installation {
     none => found.people == 0
@@ -47,10 +54,11 @@ spec fn is_confirmed(survey: Survey, pumps: PumpTable, found: PumpCapacity) -> B
     }
 }
 
-proof fn limit_is_confirmed(survey: Survey, pumps: PumpTable, found: PumpCapacity) {
-  require pumps.has(found.pump), is_pump_limit(survey, found)
+// What the search shows is enough for the promise.
+proof fn reports_confirm_limit(survey: Survey, pumps: PumpTable, found: PumpCapacity) {
+  require pumps.has(found.pump), is_limit_by_rules(survey, found)
 
-  claim is_confirmed(survey, pumps, found)
+  claim is_limit_by_reports(survey, pumps, found)
 
   if found.installation is some(planned) {
     approval.any_table_lists(with_people(survey, found.people), pumps, planned)
@@ -73,15 +81,15 @@ spec fn are_fewest_hours(survey: Survey, pumps: PumpTable, longer: LongerHours) 
     :not_needed => is_approved(survey, pumps)
     :enough(hours) => hours > survey.village.pumping_hours
       and is_approved(with_hours(survey, hours), pumps)
-      and none_approved_below(survey, pumps, hours.units)
-    :no_help => none_approved_below(survey, pumps, 241)
+      and none_approved_up_to(survey, pumps, hours - 0.1)
+    :no_help => none_approved_up_to(survey, pumps, 24)
   }
 }
 
-// The village isn't approved as it stands, nor with any longer hours under this many tenths.
-spec fn none_approved_below(survey: Survey, pumps: PumpTable, tenths: Int) -> Bool {
+// The village isn't approved as it stands, nor with any longer hours up to these.
+spec fn none_approved_up_to(survey: Survey, pumps: PumpTable, most: Tenths) -> Bool {
   not is_approved(survey, pumps) and every hours: Hours {
-    if survey.village.pumping_hours.units < hours.units < tenths {
+    if survey.village.pumping_hours < hours <= most {
       not is_approved(with_hours(survey, hours), pumps)
     }
   }
