@@ -269,6 +269,7 @@ fn borehole_findings(survey: Survey, outlook: Outlook) -> List<Finding> {
   claim result.is_empty() == rules.is_sound(survey)
   claim if result.has(:poor_recovery) {
     pumping_test.is_seen_not_back(survey.test, survey.criteria)
+      and not pumping_test.water_rose(survey.test, survey.criteria)
   }
 
   claim result.all(each => each.can_be_retested()) == not rules.is_ruled_out(survey)
