@@ -4,12 +4,8 @@ part of capacity
 import ../approval { approves }
 import ../units { Tenths }
 
-// Three of these are `opaque`, which changes no meaning. The loops only carry them along, so the
-// prover is spared opening up all of the rules, or all of `assess`, at every step.
-
 // The rule that `passes_trial` is proved to follow.
 spec fn is_allowed_by_rules(survey: Survey, subject: Subject, people: People) -> Bool {
-  opaque
   match subject {
     :pump(design) => rules.is_approvable(with_people(survey, people), design)
     :borehole => rules.is_sound(with_people(survey, people))
@@ -19,7 +15,6 @@ spec fn is_allowed_by_rules(survey: Survey, subject: Subject, people: People) ->
 // With that many people, the rules approve the pump with this installation, and with one more, they
 // don't. This is what the search can show, since it tries the pump without the rest of its table.
 spec fn is_limit_by_rules(survey: Survey, found: PumpCapacity) -> Bool {
-  opaque
   serves_them = match found.installation {
     none => found.people == 0
     some(planned) => found.people > 0
@@ -36,7 +31,6 @@ spec fn is_limit_by_rules(survey: Survey, found: PumpCapacity) -> Bool {
 // With that many people, the usual report on the whole table approves the pump with the very same
 // installation, and with one more, it doesn't. This is what a user is promised.
 spec fn is_limit_by_reports(survey: Survey, pumps: PumpTable, found: PumpCapacity) -> Bool {
-  opaque
   serves_them = match found.installation {
     none => found.people == 0
     some(planned) => found.people > 0
