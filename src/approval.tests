@@ -1,6 +1,7 @@
+import ./drawn { Drawn, Ranges }
 import ./pumping_test { PumpingTest, Rates, Reading }
 import ./samples { logged, readings, water_with }
-import ./units { Depth, Minutes, Rate }
+import ./units { Depth, Minutes }
 import ./village { Village }
 
 // Assesses the sample survey and the sample pump, after a change to the survey.
@@ -452,54 +453,33 @@ test "a slow test that is also flawed goes by the best-case level alone" {
   expect assess(survey, [strong]).verdict == :retest
 }
 
-type Step = Int where 0 <= it <= 20
-
-// A borehole, and a pump, that are near their limits somewhere between 1 and 60 people.
-data Marginal {
-  rate: Step,
-  drop: Step,
-  plunge: Step,
-  hours: Step,
-  days: forecast.Days,
-  is_flawed: Bool,
-  flow: Step,
-  reach: Step,
-  effort: Step,
-}
-
-fn Marginal.survey(self, people: village.People) -> Survey {
-  var survey = samples.survey()
-  survey.test.rates_l_min = [Rate.units(1200 + 37 * @rate), Rate.units(1300 + 37 * @rate)]
-  survey.test.pumping[9].level_m += Depth.units(30 * @plunge)
-  if @is_flawed { survey.criteria.min_minutes = 360 }
-  survey.dry_season = forecast.DrySeason { days: @days, drop_m: Depth.units(18_000 - 700 * @drop) }
-  survey.village = Village {
-    people,
-    litres_per_person: 300,
-    pumping_hours: village.Hours.units(100 - 4 * @hours),
-  }
-
-  survey
-}
-
-fn Marginal.pump(self) -> Pump {
-  Pump {
-    ..samples.pump(),
-    flow_l_min: Rate.units(3000 - 100 * @flow),
-    max_depth_m: Depth.units(45_000 - 1000 * @reach),
-    max_effort_n: 400 - 10 * @effort,
-  }
+// A borehole, and pumps, that are near their limits somewhere between 1 and 60 people.
+const marginal = Ranges {
+  test_l_min: (12, 19.4),
+  plunge_m: (0, 0.6),
+  drop_m: (18, 4),
+  hours: (10, 2),
+  flow_l_min: (30, 10),
+  reach_m: (45, 25),
+  effort_n: (400, 200),
 }
 
 test "a village too large for its test gets no retest where fewer people are unsuitable" (
-  drawn: Marginal,
+  drawn: Drawn,
+  days: forecast.Days,
+  is_flawed: Bool,
 ) {
-  var is_given_up = false
-  for people in 1..=60 {
-    assessment = assess(drawn.survey(people), [drawn.pump()])
-    is_given_up = is_given_up or assessment.verdict == :unsuitable
-    if is_given_up and assessment.findings.has(:tested_too_slowly) {
-      expect assessment.verdict == :unsuitable
+  var survey = drawn.survey(marginal, samples.survey(), days)
+  if is_flawed { survey.criteria.min_minutes = 360 }
+  for design in drawn.pumps(marginal) {
+    var is_given_up = false
+    for people in 1..=60 {
+      survey.village.people = people
+      assessment = assess(survey, [design])
+      is_given_up = is_given_up or assessment.verdict == :unsuitable
+      if is_given_up and assessment.findings.has(:tested_too_slowly) {
+        expect assessment.verdict == :unsuitable
+      }
     }
   }
 }

@@ -1,7 +1,6 @@
-import ./installation { SparePipes }
+import ./drawn { Drawn, Ranges }
 import ./samples { readings, water_with }
 import ./units
-import ./forecast
 
 test "a count is found anywhere from nobody to the most that a survey takes" {
   most = each(0, 1, 2, 249, 250, 251, 999_999, 1_000_000)
@@ -182,7 +181,8 @@ fn reported(usual: approval.Assessment, design: Pump) -> (Installation?, Objecti
   (approved.first_where(each => each.pump == design), rejection.map(each => each.objections[0]))
 }
 
-// The ticket's words, by editing the survey again and again. No village here can pass 60 people.
+// The capacity as README.md gives it, found by trying every count and every tenth of an hour. The
+// `ranges` below keep every count under 61.
 fn plain_capacity(survey: Survey, pumps: PumpTable) -> Capacity {
   var edited = copy survey
   reports = List.filled_by(61, at => {
@@ -221,46 +221,28 @@ fn plain_capacity(survey: Survey, pumps: PumpTable) -> Capacity {
   Capacity { served, details: :counted(Counts { borehole, longer_hours, pumps: ranked }) }
 }
 
-type Small = Int where 0 <= it <= 20
+// No more than 60 people can pass, since 20 L/min for 15 hours is 300 L each for 60.
+const ranges = Ranges {
+  test_l_min: (20, 20),
+  drop_m: (0, 22),
+  other_litres: (0, 4000),
+  hours: (15, 1),
+  flow_l_min: (2, 22),
+  reach_m: (45, 15),
+  effort_n: (320, 120),
+}
 
-data Design { flow: Small, reach: Small, effort: Small }
+// The season is short, to keep each of the many forecasts quick.
+fn survey_of(drawn: Drawn, is_steepening: Bool) -> Survey {
+  drawn.survey(ranges, if is_steepening { steepening_survey() } else { samples.survey() }, days: 5)
+}
 
-data Drawn {
-  people: Small,
-  other: Small,
-  hours: Small,
-  drop: Small,
+test "the capacity is what editing the survey again and again would find" (
+  drawn: Drawn,
   is_steepening: Bool,
-  spare_pipes: SparePipes,
-  designs: [Design; 3],
-}
-
-fn Drawn.survey(self) -> Survey {
-  var survey = if @is_steepening { steepening_survey() } else { samples.survey() }
-  survey.dry_season = forecast.DrySeason { days: 5, drop_m: units.Depth.units(1100 * @drop) }
-  survey.clearances.spare_pipes = @spare_pipes
-  survey.village = Village {
-    people: 1 + 3 * @people,
-    litres_per_person: 300,
-    other_litres: village.Litres.units(2000 * @other),
-    pumping_hours: Hours.units(150 - 7 * @hours),
-  }
-
-  survey
-}
-
-fn Drawn.pumps(self) -> PumpTable {
-  List.filled_by(3, at => Pump {
-    ..samples.pump(),
-    name: "{at}",
-    flow_l_min: units.Rate.units(200 + 100 * @designs[at].flow),
-    max_depth_m: units.Depth.units(45_000 - 1500 * @designs[at].reach),
-    max_effort_n: 320 - 10 * @designs[at].effort,
-  })
-}
-
-test "the capacity is what editing the survey again and again would find" (drawn: Drawn) {
-  expect measure(drawn.survey(), drawn.pumps()) == plain_capacity(drawn.survey(), drawn.pumps())
+) {
+  (survey, pumps) = (survey_of(drawn, is_steepening), drawn.pumps(ranges))
+  expect measure(survey, pumps) == plain_capacity(survey, pumps)
 }
 
 // Works out by hand what the installation would be with its spare pipes taken off.
@@ -274,22 +256,24 @@ fn take_off_spares(edit planned: Installation) {
 
 test "spare pipes change no verdict, reason or count, and only add to each installation" (
   drawn: Drawn,
+  is_steepening: Bool,
 ) {
-  unspared = Drawn { ..drawn, spare_pipes: 0 }.survey()
+  (survey, pumps) = (survey_of(drawn, is_steepening), drawn.pumps(ranges))
+  unspared = survey_of(Drawn { ..drawn, spare_pipes: 0 }, is_steepening)
 
-  var usual = approval.assess(drawn.survey(), drawn.pumps())
+  var usual = approval.assess(survey, pumps)
   if edit usual.verdict is :approve(approved) {
     for edit planned in approved { take_off_spares(edit planned) }
   }
 
-  expect usual == approval.assess(unspared, drawn.pumps())
+  expect usual == approval.assess(unspared, pumps)
 
-  var found = measure(drawn.survey(), drawn.pumps())
+  var found = measure(survey, pumps)
   if edit found.details is :counted(counts) {
     for edit each in counts.pumps {
       if edit each.installation is some(planned) { take_off_spares(edit planned) }
     }
   }
 
-  expect found == measure(unspared, drawn.pumps())
+  expect found == measure(unspared, pumps)
 }
