@@ -334,12 +334,8 @@ test "every mix of mishaps gets the verdict of the worst one that can be seen" {
 type Level = Depth where it <= 48
 
 // A survey refuses a level that is over 0.5 m above rest, so those are moved down to there.
-fn in_order(pairs: [(Minutes, Level)], rest: Level) -> List<Reading> {
-  var ordered = pairs
-    .map(((minute, level)) => Reading { minute, level_m: max(level, rest - 0.5) })
-    .sorted_by(each => each.minute)
-  ordered.dedup_by(each => each.minute)
-  ordered
+fn valid_readings(pairs: [(Minutes, Level)], rest: Level) -> List<Reading> {
+  samples.in_order(pairs.map(((minute, level)) => (minute, Depth(max(level, rest - 0.5)))))
 }
 
 test "however odd the readings, an approved intake is below the end-of-season rest level" (
@@ -359,8 +355,8 @@ test "however odd the readings, an approved intake is below the end-of-season re
   survey.test = PumpingTest {
     ..survey.test,
     rest_level_m: rest,
-    pumping: in_order(pumping, rest),
-    recovery: in_order(recovery, rest),
+    pumping: valid_readings(pumping, rest),
+    recovery: valid_readings(recovery, rest),
   }
 
   assessment = assess(survey, [design, Pump { ..samples.pump(), name: "{design.name} too" }])
@@ -381,15 +377,15 @@ test "however odd its readings, a flawed test is repeated unless they rule the p
     survey.test = PumpingTest {
       rest_level_m: rest,
       rates_l_min: rates,
-      pumping: in_order(pumping, rest),
-      recovery: in_order(recovery, rest),
+      pumping: valid_readings(pumping, rest),
+      recovery: valid_readings(recovery, rest),
     }
   })
 
   // The village needs 10 L/min, the pump draws 16, and the inflow is at 35 m. Multiplying through
   // avoids rounding.
   var drawdown = 0, fastest = 1000
-  for reading in in_order(pumping, rest) {
+  for reading in valid_readings(pumping, rest) {
     drawdown = max(drawdown, reading.level_m.units - rest.units)
   }
 

@@ -149,13 +149,10 @@ type Centimetres = Int where 0 <= it <= 3000
 type People = Int where 1 <= it <= 14_400
 
 // Readings at round times, so that they often fall at the ends of the windows that the rules give.
-fn in_order(levels: [(Int, Centimetres)]) -> List<Reading> {
-  var ordered = readings(levels.map(((minute, level)) => {
+fn round_readings(levels: [(Int, Centimetres)]) -> List<Reading> {
+  samples.in_order(levels.map(((minute, level)) => {
     (Minutes.units(100 * minute), Depth.units(10 * level))
-  })).sorted_by(each => each.minute)
-
-  ordered.dedup_by(each => each.minute)
-  ordered
+  }))
 }
 
 // Five hours of pumping at 20 L/min from a rest level of 10 m, with any levels at all. Its
@@ -168,8 +165,10 @@ fn odd_test(
   PumpingTest {
     rest_level_m: 10,
     rates_l_min: [21, 20],
-    pumping: in_order(pumping.map(((early, level)) => (300 - 10 * early, level)) + [(300, end)]),
-    recovery: in_order(recovery.map(((time, level)) => (30 * time, level))),
+    pumping: round_readings(
+      pumping.map(((early, level)) => (300 - 10 * early, level)) + [(300, end)]
+    ),
+    recovery: round_readings(recovery.map(((time, level)) => (30 * time, level))),
   }
 }
 

@@ -24,6 +24,13 @@ pub fn readings(pairs: [(Minutes, Depth)]) -> List<Reading> {
   pairs.map(((minute, level_m)) => Reading { minute, level_m })
 }
 
+// Generated readings, sorted by time, with only the first for each time.
+pub fn in_order(pairs: [(Minutes, Depth)]) -> List<Reading> {
+  var ordered = readings(pairs).sorted_by(each => each.minute)
+  ordered.dedup_by(each => each.minute)
+  ordered
+}
+
 // A reading every 0.02 minutes for three days, all at one level.
 pub fn logged(after: Minutes, level_m: Depth) -> List<Reading> {
   List.filled_by(216_000, at => Reading { minute: after + Minutes.units(2 * (at + 1)), level_m })
