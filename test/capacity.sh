@@ -1,23 +1,14 @@
 #!/bin/sh
 # Runs the built program, $PROGRAM, with --capacity on twelve hours of pumping and twelve of recovery,
-# read every three seconds, and 50 pumps. The longest season makes each forecast as slow as it gets.
+# read every three seconds, and 50 pumps.
 set -eu
 examples=$(dirname "$0")/../examples
 
+python3 "$(dirname "$0")/logger_survey.py" 12 3 > survey.json
 python3 - "$examples" <<'PY'
-import json, math, sys
+import json, sys
 
-survey = json.load(open(sys.argv[1] + "/survey.json"))
-minutes = [round(second / 60, 2) for second in range(3, 12 * 3600 + 1, 3)]
-survey["test"]["pumping"] = [
-    {"minute": t, "level_m": round(14.6 + math.log10(t), 3)} for t in minutes
-]
-survey["test"]["recovery"] = [
-    {"minute": t, "level_m": round(12 + math.log10((minutes[-1] + t) / t), 3)} for t in minutes
-]
-survey["dry_season"]["days"] = 3650
-json.dump(survey, open("survey.json", "w"))
-
+survey = json.load(open("survey.json"))
 survey["village"] = {"people": 4, "litres_per_person": 20, "pumping_hours": 0.1}
 json.dump(survey, open("brief.json", "w"))
 

@@ -4,20 +4,11 @@
 set -eu
 examples=$(dirname "$0")/../examples
 
+python3 "$(dirname "$0")/logger_survey.py" 72 1 > survey.json
 python3 - "$examples" <<'PY'
-import json, math, sys
+import json, sys
 
-survey = json.load(open(sys.argv[1] + "/survey.json"))
-minutes = [round(second / 60, 2) for second in range(1, 3 * 86400 + 1)]
-survey["test"]["pumping"] = [
-    {"minute": t, "level_m": round(14.6 + math.log10(t), 3)} for t in minutes
-]
-survey["test"]["recovery"] = [
-    {"minute": t, "level_m": round(12 + math.log10((minutes[-1] + t) / t), 3)} for t in minutes
-]
-survey["dry_season"]["days"] = 3650
-json.dump(survey, open("survey.json", "w"))
-
+survey = json.load(open("survey.json"))
 survey["clearances"]["spare_pipes"] = 10
 json.dump(survey, open("spares.json", "w"))
 
