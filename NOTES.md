@@ -14,9 +14,9 @@
    more than README.md allows.
 7. No pumping reading but the last changes whether the water counts as back.
 8. A borehole that passes everything, and has a pump that suits it, is approved.
-9. Nobody is sent to retest if the sum for a dry borehole in README.md is below the main inflow, or if
-   no pump could be installed with the water at the rest level plus the seasonal drop. That sum never
-   overrules the village's, or a pump's, own forecast.
+9. Nobody is sent to retest if the best-case level in README.md is below the main inflow, or if no
+   pump could be installed with the water at the rest level plus the seasonal drop. The best-case level
+   never overrules the village's, or a pump's, own forecast.
 10. A village that is too large for its test never gets `retest` where fewer people get `unsuitable`.
 11. A pump's capacity is never a guess. With that many people in the survey, the usual report approves
     that pump with the very same installation, and with one more, it doesn't.
@@ -26,9 +26,9 @@
 ## Other rules
 ### The pumping test and the forecast
 - The defaults for an adequate test are ours, and come from no national standard.
-- The borehole is credited with the slowest rate that was measured, except in the sum for a dry
-  borehole. That sum uses the village's rate as it is reported, rounded up to 0.01 L/min, and is not
-  itself rounded.
+- The borehole is credited with the slowest rate that was measured, except in the best-case level.
+  That level uses the village's rate as it is reported, rounded up to 0.01 L/min, and is not itself
+  rounded.
 - The recovery's trend comes from two readings: the last within the pumping's length of time, and
   the last of all, however late it is. One at minute 0 shows no trend.
 - Water that never quite comes back only steepens the trend, and the loss isn't carried on in a

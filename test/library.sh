@@ -10,10 +10,14 @@ cd "$folder/orders"
 stet add "$library" charity/borehole
 cp "$library/examples/survey.json" "$library/examples/pumps.csv" src/
 
+# This is the example in README.md, as it is shown there.
+sed -n '/^```stet$/,/^```$/p' "$library/README.md" | grep -v '^```' > src/readme.stet
+
 cat > src/main.stet <<'STET'
 import csv
 import json
 import charity/borehole { Pump, PumpTable, SparePipes, Survey }
+import ./readme
 
 const survey_json: Str = embed "survey.json"
 const pumps_csv: Str = embed "pumps.csv"
@@ -21,8 +25,7 @@ const pumps_csv: Str = embed "pumps.csv"
 fn main() {
   survey = json.decode_strict<Survey>(survey_json)
   pumps = PumpTable.of(csv.decode<Pump>(pumps_csv, ',')) else panic("the example is valid")
-  :approve(installations) = borehole.assess(survey, pumps).verdict else return
-  for planned in installations { Console.print("{planned.pump.name}: {planned.pipes}") }
+  for line in readme.pipes_to_order(survey, pumps) { Console.print(line) }
 
   found = borehole.measure_capacity(survey, pumps)
   :counted(counts) = found.details else return
