@@ -45,6 +45,8 @@ pub proof fn spares_change_no_verdict(survey: Survey, pumps: PumpTable, spares: 
     }
 
     prove (one.verdict is :approve(_)) == any design in pumps { approves(one, design) }
+
+    // The same goes for the other report, so the two verdicts agree.
     prove (two.verdict is :approve(_)) == any design in pumps { approves(two, design) }
   }
 }
